@@ -1,0 +1,3 @@
+# Earned Volume Rebates
+
+A buying office's HTTP service for suppliers' volume rebates, written in Stet, on Postgres.

@@ -1,0 +1,76 @@
+// Who is calling, and which rows they may reach. A statement takes each table from one of these
+// functions. Everyone in the office may read its records, and each role writes its own kind.
+
+import error
+import json { Json }
+import keys
+import sql { Row }
+import server/auth
+import server/http { SignedIn, Staff }
+import server/tables
+import server/verbs { NoDatabase }
+
+// ## Callers
+
+// The library knows a role by its number, and takes the last for `Staff`. The others aren't ranks:
+// a manager can't enter what a clerk does.
+pub type Role = clerk | buyer | manager | admin
+pub Role is Json
+pub Role is Row
+
+// The first migration adds this account, which is an admin's.
+const admin_id: Str = "1"
+
+data TokenOwner is Row { id: Int, role: Role }
+
+// The admin's token is a setting. Every other is stored, as its hash.
+pub fn sign_in(request: http.SignInRequest, admin_token: keys.Key) -> auth.SignIn<Text> {
+  proof = auth.verify_key("ADMIN_TOKEN", request.bearer(), admin_token) catch e {
+    return auth.key_unavailable(e)
+  }
+
+  if proof is not none {
+    return auth.by_proof_lookup(proof, _ => :found(copy admin_id, Int(Role.admin)))
+  }
+
+  auth.by_hash(request.bearer(), hash => {
+    owner = Accounts.whole().find_by_token<TokenOwner>("token_hash", hash) else return :unknown
+    :found("{owner.id}", Int(owner.role))
+  })
+}
+
+fn require_role(caller: SignedIn<Text>, role: Role) {
+  claim succeeds == (caller.role == Int(role))
+
+  if caller.role != Int(role) { fail error.forbidden("Your role may not do that.") }
+}
+
+pub check Buyer { pub id: Text }
+
+pub Buyer is verbs.Caller<Text> {
+  checks = ["buyer"]
+  fn admit(take by: SignedIn<Text>, _given: (), edit _tx: NoDatabase) -> Buyer {
+    require_role(by, :buyer)
+    Buyer { id: by.id }
+  }
+}
+
+// ## Tables
+
+pub type Accounts {}
+
+Accounts is tables.OfMember {
+  name = "account"
+  member_column = "id"
+}
+
+pub fn accounts_for_admin(admin: Staff<Text>) -> sql.Writable<Accounts, sql.Everyone> {
+  Accounts.whole().for_staff(admin)
+}
+
+pub type Suppliers {}
+Suppliers is tables.Shared { name = "supplier" }
+
+pub fn suppliers() -> sql.Rows<Suppliers> { Suppliers.rows().read_only() }
+
+pub fn suppliers_for_buyer(_: Buyer) -> sql.Writable<Suppliers, sql.Everyone> { Suppliers.rows() }

@@ -1,0 +1,39 @@
+// The kinds of text and reply that several routes share.
+import json { Json }
+import sql { Row }
+import unicode
+import server/owned
+
+pub type Name = Text where not it.is_blank() and it.char_count() <= 200, "needs 1 to 200 characters"
+
+// A product, a category, or the number of a document. It's kept in capitals, with no space at its
+// ends, so that "pumps" earns as "Pumps " does, and "inv-7" can't be entered again as "INV-7".
+pub type Code { spelling: Text }
+pub Code is Equal
+
+pub Code is Shown {
+  fn text(self) -> Text { @spelling }
+}
+
+pub Code is FromText {
+  misfit = "needs 1 to 64 characters"
+
+  fn read(text: Str) -> Code? {
+    spelling = unicode.upper(unicode.name_key(text))
+    if 1 <= spelling.char_count() <= 64 { Code { spelling } } else { none }
+  }
+
+  fn read_saved(text: Str) -> Code? { Code { spelling: text } }
+}
+
+// The reply to a request that adds a row.
+pub data Added { id: Int }
+pub Added is Json, Row
+
+// Reads a list's `after` and `limit` from the query string.
+pub type Paging = owned.Wanted<100>
+
+expect Code.read(" pumps\t") == Code.read("PUMPS")
+expect Code.read("cafe\u{301}") == Code.read("CAFÉ")
+expect Code.read("  ") is none
+expect Code.read("x".repeat(64)) is not none and Code.read("x".repeat(65)) is none
