@@ -3,7 +3,7 @@ import json { Json }
 import sql { Row }
 import ./money { Money, Total }
 
-type Thousandths = Decimal(3)
+pub type Thousandths = Decimal(3)
 pub type Percent = Thousandths where 0 < it <= 100
 
 // 100%, in a Percent's units.

@@ -1,0 +1,65 @@
+// What a supplier has promised, and which purchases the promise is about.
+import json { Json }
+import time { Date }
+import ./fields { Code, Name }
+import ./money { Total }
+import ./tiers { Basis, Tiers }
+
+// Goods that were bought, less whatever has been returned of them since. `date` is the invoice's,
+// so a return reduces the period of its purchase.
+pub data Purchase { date: Date, sku: Code, category: Code, net: Total }
+
+pub type Codes = Set<Code> where it.size <= 500
+
+// The products that are named, and those in the categories that are named.
+pub data Goods { categories: Codes = Set(), skus: Codes = Set() }
+pub Goods is Json
+
+// With no `only`, it's everything but the exceptions.
+pub data Scope { only: Goods? = none, except: Goods = Goods {} }
+pub Scope is Json
+
+pub const max_agreements = 200  // for each supplier
+
+pub type AgreementIds = List<Int> where it.size <= max_agreements
+
+pub data Terms {
+  name: Name,
+  starts_on: Date,
+  ends_on: Date,  // the last day that's included
+  basis: Basis,
+  tiers: Tiers,
+  counts: Scope,  // what counts toward a threshold
+  earns: Scope,   // what the rate is paid on
+  priority: Int = 0,
+  excludes: AgreementIds = [],
+} where starts_on <= ends_on, "can't end before it starts"
+
+pub Terms is Json
+
+pub data Agreement { id: Int, terms: Terms }
+
+fn Goods.has(self, purchase: Purchase) -> Bool {
+  @categories.has(purchase.category) or @skus.has(purchase.sku)
+}
+
+fn Scope.has(self, purchase: Purchase) -> Bool {
+  if @only is some(wanted) and not wanted.has(purchase) { return false }
+  not @except.has(purchase)
+}
+
+pub fn Terms.runs_on(self, date: Date) -> Bool { @starts_on <= date <= @ends_on }
+
+pub fn Terms.is_counted(self, purchase: Purchase) -> Bool {
+  @runs_on(purchase.date) and @counts.has(purchase)
+}
+
+// Whether the purchase would earn, given a tier and no agreement that excludes this one.
+pub fn Terms.is_eligible(self, purchase: Purchase) -> Bool {
+  @runs_on(purchase.date) and @earns.has(purchase)
+}
+
+// It's enough for either to name the other.
+pub fn Agreement.clashes_with(self, other: Agreement) -> Bool {
+  @terms.excludes.has(other.id) or other.terms.excludes.has(@id)
+}
