@@ -1,0 +1,68 @@
+import ./terms { Goods, Scope, Terms, bought, code, plain_terms }
+import ./tiers { Tier }
+
+fn annual(id: Int, excludes: List<Int> = []) -> Agreement {
+  Agreement { id, terms: Terms { ..plain_terms(), excludes } }
+}
+
+// 5% on pumps, once they reach 2,000. It comes before agreement 1, and excludes it.
+fn pump_promotion(id: Int) -> Agreement {
+  pumps = Scope { only: Goods { categories: Set.of([code("pumps")]) } }
+  Agreement {
+    id,
+    terms: Terms {
+      ..plain_terms(),
+      tiers: [Tier { threshold: 2000, percent: 5 }],
+      counts: pumps,
+      earns: pumps,
+      priority: 1,
+      excludes: [1],
+    },
+  }
+}
+
+fn pumps_and_valves(pumps: Total, valves: Total) -> List<Purchase> {
+  [bought("2026-02-01", "p1", "pumps", pumps), bought("2026-03-01", "v1", "valves", valves)]
+}
+
+// Each agreement's id, and what it has earned, in order of rank.
+fn earned(agreements: [Agreement], purchases: [Purchase]) -> Text {
+  standings(rank(agreements, purchases), purchases)
+    .map(standing => "{standing.agreement.id}: {standing.earned}")
+    .join(", ")
+}
+
+test "agreements that don't exclude each other both pay on a line" {
+  expect earned([annual(1), annual(2)], pumps_and_valves(600, 400)) == "1: 20.00, 2: 20.00"
+}
+
+test "a line goes to the higher priority, and still counts toward the other's threshold" {
+  purchases = pumps_and_valves(2000, 100)
+  agreements = [annual(1), pump_promotion(2)]
+  expect earned(agreements, purchases) == "2: 100.00, 1: 2.00"
+  expect verdicts(rank(agreements, purchases), purchases[0]) == [:earns, :lost_to(2)]
+  expect verdicts(rank(agreements, purchases), purchases[1]) == [:not_eligible, :earns]
+}
+
+test "an agreement that has reached no tier takes no lines" {
+  purchases = pumps_and_valves(1900, 100)
+  agreements = [annual(1), pump_promotion(2)]
+  expect earned(agreements, purchases) == "2: 0.00, 1: 40.00"
+  expect verdicts(rank(agreements, purchases), purchases[0]) == [:no_tier, :earns]
+}
+
+test "on a tie the first agreement wins, whichever of them names the other" {
+  purchases = pumps_and_valves(600, 400)
+  expect earned([annual(2, [1]), annual(1)], purchases) == "1: 20.00, 2: 0.00"
+  expect earned([annual(2), annual(1, [2])], purchases) == "1: 20.00, 2: 0.00"
+}
+
+test "an agreement that has lost a line doesn't keep it from a third" {
+  chain = [annual(1), annual(2, [1]), annual(3, [2])]
+  expect earned(chain, pumps_and_valves(600, 400)) == "1: 20.00, 2: 0.00, 3: 20.00"
+}
+
+test "no purchases earn nothing" {
+  expect earned([annual(1)], []) == "1: 0.00"
+  expect earned([], pumps_and_valves(1, 1)) == ""
+}
