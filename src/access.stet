@@ -6,6 +6,7 @@ import json { Json }
 import keys
 import sql { Row }
 import server/auth
+import server/db { Tx }
 import server/http { SignedIn, Staff }
 import server/tables
 import server/verbs { NoDatabase }
@@ -74,3 +75,28 @@ Suppliers is tables.Shared { name = "supplier" }
 pub fn suppliers() -> sql.Rows<Suppliers> { Suppliers.rows().read_only() }
 
 pub fn suppliers_for_buyer(_: Buyer) -> sql.Writable<Suppliers, sql.Everyone> { Suppliers.rows() }
+
+pub fn require_supplier(edit tx: Tx, id: Int) {
+  _ = error.found(tx.one<Int>("select id from {suppliers()} where id = {id}"))
+}
+
+// ## A supplier's records
+// They can only be written through a LockedSupplier, so the writes to them take turns.
+
+pub check LockedSupplier { pub id: Int }
+
+pub fn lock_supplier(edit tx: Tx, id: Int) -> LockedSupplier {
+  found = tx.one<Int>("select id from {Suppliers.rows()} where id = {id} for no key update")
+  LockedSupplier { id: error.found(found) }
+}
+
+pub type Agreements {}
+Agreements is tables.Shared { name = "agreement" }
+
+pub fn agreements(supplier: Int) -> sql.Rows<Agreements> {
+  Agreements.rows().where("supplier_id = {supplier}").read_only()
+}
+
+pub fn LockedSupplier.agreements(self) -> sql.Writable<Agreements, sql.Everyone> {
+  Agreements.rows().restrict_to("supplier_id = {@id}")
+}

@@ -33,5 +33,15 @@ pub Migrations is db.Schema {
           name text not null)
         """,
     ),
+    db.step(
+      "create_agreement",
+      """
+        create table agreement (
+          id bigserial primary key,
+          supplier_id bigint not null references supplier,
+          terms jsonb not null,
+          unique (supplier_id, id))
+        """,
+    ),
   ]
 }

@@ -34,3 +34,49 @@ pub fn hire(name: Str, role: Str) -> TestClient {
   )
   with_token(name, admin().post("/accounts/{id}/token", "").text_at("token"))
 }
+
+// The office's people, and the supplier that they're dealing with.
+pub data Office { buyer: TestClient, clerk: TestClient, manager: TestClient, supplier: Int }
+
+fn add_supplier(buyer: TestClient, name: Str) -> Int {
+  added_id(buyer.post("/suppliers", json.object().put("code", name).put("name", name).finish()))
+}
+
+pub fn Office.open() -> Office {
+  buyer = hire("bea", "buyer")
+  supplier = add_supplier(buyer, "Acme")
+  Office { buyer, clerk: hire("cal", "clerk"), manager: hire("meg", "manager"), supplier }
+}
+
+pub fn Office.with_supplier(self, name: Str) -> Office {
+  Office { ..self, supplier: add_supplier(@buyer, name) }
+}
+
+pub fn Office.path(self, rest: Str) -> Text { "/suppliers/{@supplier}{rest}" }
+
+pub fn Office.get(self, rest: Str) -> Reply { @manager.get(@path(rest)) }
+
+// Unless it's told otherwise, 2% on everything in the year, once that reaches 1,000.
+pub fn agreement(
+  year: Int = 2026,
+  basis: Str = "everything",
+  tiers: Str = `[{"threshold":1000,"percent":2}]`,
+  counts: Str = `{}`,
+  earns: Str = `{}`,
+  priority: Int = 0,
+  excludes: [Int] = [],
+) -> Text {
+  json.object()
+    .put("name", "Deal for {year}")
+    .put("starts_on", "{year}-01-01")
+    .put("ends_on", "{year}-12-31")
+    .put("basis", basis)
+    .raw("tiers", tiers)
+    .raw("counts", counts)
+    .raw("earns", earns)
+    .put("priority", priority)
+    .put("excludes", excludes)
+    .finish()
+}
+
+pub fn Office.agree(self, terms: Str) -> Int { added_id(@buyer.post(@path("/agreements"), terms)) }

@@ -35,9 +35,10 @@ pub data Terms {
   excludes: AgreementIds = [],
 } where starts_on <= ends_on, "can't end before it starts"
 
-pub Terms is Json
+pub Terms is Json { is_saved = true }
 
 pub data Agreement { id: Int, terms: Terms }
+pub Agreement is Json
 
 fn Goods.has(self, purchase: Purchase) -> Bool {
   @categories.has(purchase.category) or @skus.has(purchase.sku)

@@ -1,6 +1,5 @@
 // The arithmetic of a rebate: which tier a total reaches, and what that pays.
 import json { Json }
-import sql { Row }
 import ./money { Money, Total }
 
 pub type Thousandths = Decimal(3)
@@ -25,7 +24,6 @@ fn is_rising(tiers: [Tier]) -> Bool {
 // the part between its threshold and the next.
 pub type Basis = everything | excess
 pub Basis is Json
-pub Basis is Row
 
 pub fn reached(tiers: Tiers, counted: Total) -> Tier? {
   claim (result is none) == every tier in tiers { counted < tier.threshold }

@@ -1,0 +1,84 @@
+// Buyers enter the agreements that they've made, and correct them.
+import error
+import json
+import sql { Row }
+import server/db { Page, Tx }
+import server/http { Created, SignedIn }
+import server/row
+import server/verbs { Verbs }
+import ./access { Buyer }
+import ./fields { Added, Paging }
+import ./terms { Agreement, Terms }
+
+pub fn add_routes(edit router: http.Router<Text>) {
+  router.query("GET /suppliers/:supplier/agreements", list_agreements)
+  router.change("POST /suppliers/:supplier/agreements", add_agreement)
+  router.query("GET /suppliers/:supplier/agreements/:id", show_agreement)
+  router.change("PUT /suppliers/:supplier/agreements/:id", replace_terms)
+  router.change("DELETE /suppliers/:supplier/agreements/:id", delete_agreement)
+}
+
+data Stored is Row { id: Int, terms: json.AsText<Terms> }
+
+fn Stored.agreement(self) -> Agreement { Agreement { id: @id, terms: @terms.value } }
+
+pub fn all_with(edit tx: Tx, supplier: Int) -> List<Agreement> {
+  tx.all<Stored>("select id, terms from {access.agreements(supplier)} order by id")
+    .map(stored => stored.agreement())
+}
+
+fn list_agreements(
+  _: SignedIn<Text>,
+  edit tx: Tx,
+  supplier: Int,
+  paging: Paging,
+) -> Page<Agreement> {
+  access.require_supplier(edit tx, supplier)
+  page = tx.page<Stored>(access.agreements(supplier), "id", paging.page())
+  Page { items: page.items.map(stored => stored.agreement()), next: page.next }
+}
+
+fn show_agreement(_: SignedIn<Text>, edit tx: Tx, supplier: Int, id: Int) -> Agreement {
+  error.found(tx.find<Stored>(access.agreements(supplier), id)).agreement()
+}
+
+fn add_agreement(_: Buyer, edit tx: Tx, supplier: Int, new: Terms) -> Created<Added> {
+  locked = access.lock_supplier(edit tx, supplier)
+  others = all_with(edit tx, supplier)
+  if others.size >= terms.max_agreements {
+    fail error.conflict("A supplier can have 200 agreements at most.", code: "over_quota")
+  }
+
+  check_exclusions(new, others)
+  Created(row.required(tx.execute_one<Added>("""
+    insert into {locked.agreements()} (supplier_id, terms) values ({supplier}, {json.AsText(new)})
+    returning id
+    """)))
+}
+
+// Claims that have been prepared stay as they are, and the next one makes up the difference.
+fn replace_terms(buyer: Buyer, edit tx: Tx, supplier: Int, id: Int, new: Terms) {
+  locked = access.lock_supplier(edit tx, supplier)
+  check_exclusions(new, all_with(edit tx, supplier).filter(other => other.id != id))
+  tx.must_change("update {locked.agreements()} set terms = {json.AsText(new)} where id = {id}")
+  tx.log_after_commit("account {buyer.id} changed the terms of agreement {id}")
+}
+
+fn check_exclusions(new: Terms, others: [Agreement]) {
+  if not new.excludes.all(id => others.any(other => other.id == id)) {
+    fail error.with_field(
+      error.bad_request("It can only exclude other agreements with the same supplier."),
+      "excludes",
+    )
+  }
+}
+
+fn delete_agreement(buyer: Buyer, edit tx: Tx, supplier: Int, id: Int) {
+  locked = access.lock_supplier(edit tx, supplier)
+  if all_with(edit tx, supplier).any(other => other.terms.excludes.has(id)) {
+    fail error.conflict("Another agreement excludes this one.", code: "in_use")
+  }
+
+  tx.must_change("delete from {locked.agreements()} where id = {id}")
+  tx.log_after_commit("account {buyer.id} deleted agreement {id}")
+}

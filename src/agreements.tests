@@ -1,0 +1,64 @@
+import keys
+import server/scenarios
+import ./office { Office, agreement, with_server }
+
+with scenarios, Keys, keys.KeyChecks = office.fake_keys()
+
+test "a buyer enters an agreement, corrects it and deletes it" {
+  with_server(() => {
+    acme = Office.open()
+    path = "/agreements/{acme.agree(agreement())}"
+    entered = acme.get(path)
+    expect entered.json_at("terms.tiers") == `[{"threshold":1000.00,"percent":2.000}]`
+
+    corrected = entered.json_at("terms").replace("everything", "excess")
+    expect acme.buyer.put(acme.path(path), corrected).status() == 204
+    expect acme.get("/agreements").json_at("items.0.terms") == corrected
+
+    expect acme.buyer.delete(acme.path(path)).status() == 204
+    expect acme.get(path).status() == 404
+  })
+}
+
+test "terms that make no sense are refused" {
+  with_server(() => {
+    acme = Office.open()
+    for terms in [
+      agreement().replace("2026-12-31", "2025-12-31"),
+      agreement().replace(`"earns":{},`, ""),
+      agreement(earns: `{"only":{"category":["pumps"]}}`),
+      agreement(tiers: "[]"),
+      agreement(tiers: `[{"threshold":-1,"percent":2}]`),
+      agreement(tiers: `[{"threshold":1.001,"percent":2}]`),
+      agreement(tiers: `[{"threshold":1,"percent":100.001}]`),
+      agreement(tiers: `[{"threshold":2,"percent":1},{"threshold":1,"percent":2}]`),
+    ] {
+      expect acme.buyer.post(acme.path("/agreements"), terms).status() == 400
+    }
+  })
+}
+
+test "an agreement can only exclude another with the same supplier, which then has to stay" {
+  with_server(() => {
+    acme = Office.open()
+    (first, foreign) = (acme.agree(agreement()), acme.with_supplier("bolt").agree(agreement()))
+    path = acme.path("/agreements/{first}")
+    expect acme.buyer.post(acme.path("/agreements"), agreement(excludes: [foreign])).status() == 400
+    expect acme.buyer.put(path, agreement(excludes: [first])).status() == 400
+
+    _ = acme.agree(agreement(excludes: [first]))
+    expect acme.buyer.delete(path).status() == 409
+  })
+}
+
+test "an agreement is only found under its own supplier" {
+  with_server(() => {
+    acme = Office.open()
+    path = acme.with_supplier("bolt").path("/agreements/{acme.agree(agreement())}")
+    expect acme.buyer.get(path).status() == 404
+    expect acme.buyer.put(path, agreement()).status() == 404
+    expect acme.buyer.delete(path).status() == 404
+    expect acme.buyer.get("/suppliers/99/agreements").status() == 404
+    expect acme.buyer.post("/suppliers/99/agreements", agreement()).status() == 404
+  })
+}
