@@ -56,6 +56,16 @@ pub Buyer is verbs.Caller<Text> {
   }
 }
 
+pub check Clerk { pub id: Text }
+
+pub Clerk is verbs.Caller<Text> {
+  checks = ["clerk"]
+  fn admit(take by: SignedIn<Text>, _given: (), edit _tx: NoDatabase) -> Clerk {
+    require_role(by, :clerk)
+    Clerk { id: by.id }
+  }
+}
+
 // ## Tables
 
 pub type Accounts {}
@@ -90,6 +100,10 @@ pub fn lock_supplier(edit tx: Tx, id: Int) -> LockedSupplier {
   LockedSupplier { id: error.found(found) }
 }
 
+pub fn LockedSupplier.row(self) -> sql.Writable<Suppliers, sql.Everyone> {
+  Suppliers.rows().where("id = {@id}")
+}
+
 pub type Agreements {}
 Agreements is tables.Shared { name = "agreement" }
 
@@ -99,4 +113,26 @@ pub fn agreements(supplier: Int) -> sql.Rows<Agreements> {
 
 pub fn LockedSupplier.agreements(self) -> sql.Writable<Agreements, sql.Everyone> {
   Agreements.rows().restrict_to("supplier_id = {@id}")
+}
+
+pub type Invoices {}
+Invoices is tables.Shared { name = "invoice" }
+
+pub fn invoices(supplier: Int) -> sql.Rows<Invoices> {
+  Invoices.rows().where("supplier_id = {supplier}").read_only()
+}
+
+pub fn LockedSupplier.invoices(self) -> sql.Writable<Invoices, sql.Everyone> {
+  Invoices.rows().restrict_to("supplier_id = {@id}")
+}
+
+pub type InvoiceLines {}
+InvoiceLines is tables.Shared { name = "invoice_line" }
+
+pub fn invoice_lines(supplier: Int) -> sql.Rows<InvoiceLines> {
+  InvoiceLines.rows().where("supplier_id = {supplier}").read_only()
+}
+
+pub fn LockedSupplier.invoice_lines(self) -> sql.Writable<InvoiceLines, sql.Everyone> {
+  InvoiceLines.rows().restrict_to("supplier_id = {@id}")
 }

@@ -43,5 +43,30 @@ pub Migrations is db.Schema {
           unique (supplier_id, id))
         """,
     ),
+    db.step(
+      "create_invoice",
+      """
+        alter table supplier add invoiced numeric(15, 2) not null default 0 check (invoiced >= 0);
+        create table invoice (
+          id bigserial primary key,
+          supplier_id bigint not null references supplier,
+          number text not null,
+          date date not null,
+          total numeric(18, 2) not null,
+          unique (supplier_id, id),
+          unique (supplier_id, number));
+        create index invoice_by_date on invoice (supplier_id, date, id);
+        create table invoice_line (
+          supplier_id bigint not null,
+          invoice_id bigint not null,
+          line integer not null,
+          sku text not null,
+          category text not null,
+          amount numeric(14, 2) not null check (amount >= 0),
+          primary key (supplier_id, invoice_id, line),
+          foreign key (supplier_id, invoice_id) references invoice (supplier_id, id)
+            on delete cascade)
+        """,
+    ),
   ]
 }

@@ -1,6 +1,8 @@
-// The kinds of text and reply that several routes share.
+// The inputs and replies that several routes share.
+import error
 import json { Json }
 import sql { Row }
+import time { Date }
 import unicode
 import server/owned
 
@@ -25,6 +27,18 @@ pub Code is FromText {
 
   fn read_saved(text: Str) -> Code? { Code { spelling: text } }
 }
+
+// Postgres has no year 0.
+pub type Day = Date where it.year >= 1, "must be in the year 1 or later"
+
+// For a document's date. It may already be tomorrow where the office is.
+pub fn refuse_future(date: Date) {
+  if date > time.date(Clock.now() + 24h) {
+    fail error.with_field(error.bad_request("That date is in the future."), "date")
+  }
+}
+
+pub type Lines<T> = List<T> where 1 <= it.size <= 5000, "needs 1 to 5,000 lines"
 
 // The reply to a request that adds a row.
 pub data Added { id: Int }

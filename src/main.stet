@@ -13,12 +13,14 @@ import ./access { Role }
 import ./accounts
 import ./agreements
 import ./database
+import ./invoices
 import ./suppliers
 
 fn add_routes(edit router: http.Router<Text>) {
   accounts.add_routes(edit router)
   suppliers.add_routes(edit router)
   agreements.add_routes(edit router)
+  invoices.add_routes(edit router)
   router.health("/healthz", () => true)
 }
 

@@ -7,3 +7,6 @@ pub const max_total: Money = 9_999_999_999_999.99
 
 // A total of purchases, or of what they earn.
 pub type Total = Money where 0 <= it <= max_total
+
+// The value of one line of an invoice.
+pub type Amount = Money where 0 <= it <= 999_999_999_999.99

@@ -7,6 +7,7 @@ import server/scenarios { Reply, TestClient, as_user }
 import server/test_db
 import ./database
 import ./main
+import ./money { Money }
 
 const admin_token: Str = "the admin's token for tests"
 
@@ -80,3 +81,25 @@ pub fn agreement(
 }
 
 pub fn Office.agree(self, terms: Str) -> Int { added_id(@buyer.post(@path("/agreements"), terms)) }
+
+// Sends a document as the clerk.
+pub fn Office.enter(self, rest: Str, body: Str) -> Reply { @clerk.post(@path(rest), body) }
+
+fn document(number: Str, date: Str, lines: [Text]) -> Text {
+  json.object().put("number", number).put("date", date).raw("lines", "[{lines.join(",")}]").finish()
+}
+
+// Each line is a category and an amount. Its product is the category's name, with "-1" after it.
+pub fn invoice(number: Str, date: Str, lines: [(Str, Money)]) -> Text {
+  document(number, date, lines.map(((category, amount)) => {
+    json.object()
+      .put("sku", "{category}-1")
+      .put("category", category)
+      .put("amount", amount)
+      .finish()
+  }))
+}
+
+pub fn Office.buy(self, number: Str, date: Str, lines: [(Str, Money)]) -> Int {
+  added_id(@enter("/invoices", invoice(number, date, lines)))
+}

@@ -1,7 +1,7 @@
 // What a supplier has promised, and which purchases the promise is about.
 import json { Json }
 import time { Date }
-import ./fields { Code, Name }
+import ./fields { Code, Day, Name }
 import ./money { Total }
 import ./tiers { Basis, Tiers }
 
@@ -25,8 +25,8 @@ pub type AgreementIds = List<Int> where it.size <= max_agreements
 
 pub data Terms {
   name: Name,
-  starts_on: Date,
-  ends_on: Date,  // the last day that's included
+  starts_on: Day,
+  ends_on: Day,  // the last day that's included
   basis: Basis,
   tiers: Tiers,
   counts: Scope,  // what counts toward a threshold
