@@ -136,3 +136,25 @@ pub fn invoice_lines(supplier: Int) -> sql.Rows<InvoiceLines> {
 pub fn LockedSupplier.invoice_lines(self) -> sql.Writable<InvoiceLines, sql.Everyone> {
   InvoiceLines.rows().restrict_to("supplier_id = {@id}")
 }
+
+pub type Returns {}
+Returns is tables.Shared { name = "goods_return" }
+
+pub fn returns(supplier: Int) -> sql.Rows<Returns> {
+  Returns.rows().where("supplier_id = {supplier}").read_only()
+}
+
+pub fn LockedSupplier.returns(self) -> sql.Writable<Returns, sql.Everyone> {
+  Returns.rows().restrict_to("supplier_id = {@id}")
+}
+
+pub type ReturnLines {}
+ReturnLines is tables.Shared { name = "return_line" }
+
+pub fn return_lines(supplier: Int) -> sql.Rows<ReturnLines> {
+  ReturnLines.rows().where("supplier_id = {supplier}").read_only()
+}
+
+pub fn LockedSupplier.return_lines(self) -> sql.Writable<ReturnLines, sql.Everyone> {
+  ReturnLines.rows().restrict_to("supplier_id = {@id}")
+}

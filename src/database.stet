@@ -1,5 +1,6 @@
 // The tables. `stet test` checks every statement in the program against them.
 import server/db
+import server/db_rules
 import server/idempotency_sql
 
 pub type Migrations {}
@@ -66,6 +67,40 @@ pub Migrations is db.Schema {
           primary key (supplier_id, invoice_id, line),
           foreign key (supplier_id, invoice_id) references invoice (supplier_id, id)
             on delete cascade)
+        """,
+    ),
+    db.step(
+      "create_return",
+      """
+        alter table invoice_line
+          add returned numeric(14, 2) not null default 0 check (returned between 0 and amount);
+        create table goods_return (
+          id bigserial primary key,
+          supplier_id bigint not null,
+          invoice_id bigint not null,
+          number text not null,
+          date date not null,
+          unique (supplier_id, invoice_id, number),
+          foreign key (supplier_id, invoice_id) references invoice (supplier_id, id));
+        create table return_line (
+          return_id bigint not null references goods_return,
+          supplier_id bigint not null,
+          invoice_id bigint not null,
+          line integer not null,
+          amount numeric(14, 2) not null check (amount > 0),
+          primary key (return_id, line),
+          foreign key (supplier_id, invoice_id, line) references invoice_line);
+        create index return_line_by_purchase on return_line (supplier_id, invoice_id, line)
+        """,
+    ),
+    db_rules.always(
+      "returns_add_up",
+      "invoice_line",
+      """
+        returned = (
+          select coalesce(sum(amount), 0) from return_line
+          where supplier_id = invoice_line.supplier_id
+            and invoice_id = invoice_line.invoice_id and line = invoice_line.line)
         """,
     ),
   ]

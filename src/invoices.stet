@@ -41,7 +41,7 @@ fn list_invoices(
 }
 
 // An invoice's lines are numbered from 1.
-data Line is Json, Row { line: Int, sku: Code, category: Code, amount: Money }
+data Line is Json, Row { line: Int, sku: Code, category: Code, amount: Money, returned: Money }
 data Invoice is Json { heading: format.Flat<Heading>, lines: List<Line> }
 
 fn show_invoice(_: SignedIn<Text>, edit tx: Tx, supplier: Int, id: Int) -> Invoice {
@@ -71,7 +71,7 @@ fn add_invoice(_: Clerk, edit tx: Tx, supplier: Int, new: NewInvoice) -> Created
   add_to_invoiced(edit tx, locked, total)
   rows = List.filled_by(new.lines.size, at => {
     NewLine { sku, category, amount } = new.lines[at]
-    line = Line { line: at + 1, sku, category, amount }
+    line = Line { line: at + 1, sku, category, amount, returned: 0 }
     LineRow { supplier_id: supplier, invoice_id: added.id, line }
   })
 
@@ -82,6 +82,11 @@ fn add_invoice(_: Clerk, edit tx: Tx, supplier: Int, new: NewInvoice) -> Created
 fn delete_invoice(clerk: Clerk, edit tx: Tx, supplier: Int, id: Int) {
   locked = access.lock_supplier(edit tx, supplier)
   invoice = heading(edit tx, supplier, id)
+  if tx.one<Int>("select id from {access.returns(supplier)} where invoice_id = {id} limit 1")
+      is not none {
+    fail error.conflict("Delete the invoice's returns first.", code: "in_use")
+  }
+
   tx.must_change("delete from {locked.invoices()} where id = {id}")
   add_to_invoiced(edit tx, locked, -invoice.total)
   tx.log_after_commit("account {clerk.id} deleted invoice {id}")

@@ -13,7 +13,7 @@ test "a clerk enters an invoice, finds it by its number and deletes it" {
     entered = acme.get("/invoices/{id}")
     expect entered.json_at("total") == "10.50"
     expect entered.json_at("lines.1")
-      == `{"line":2,"sku":"VALVES-1","category":"VALVES","amount":0.00}`
+      == `{"line":2,"sku":"VALVES-1","category":"VALVES","amount":0.00,"returned":0.00}`
     expect acme.get("/invoices").text_at("items.0.number") == "A-2"
     expect acme.get("/invoices?number=a-1").json_at("items")
       == `[{"id":1,"number":"A-1","date":"2026-02-01","total":10.50}]`

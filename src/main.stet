@@ -14,6 +14,7 @@ import ./accounts
 import ./agreements
 import ./database
 import ./invoices
+import ./returns
 import ./suppliers
 
 fn add_routes(edit router: http.Router<Text>) {
@@ -21,6 +22,7 @@ fn add_routes(edit router: http.Router<Text>) {
   suppliers.add_routes(edit router)
   agreements.add_routes(edit router)
   invoices.add_routes(edit router)
+  returns.add_routes(edit router)
   router.health("/healthz", () => true)
 }
 

@@ -2,6 +2,7 @@
 // A scene's clock starts on 2027-03-01.
 import json
 import keys { FakeKeys }
+import sql
 import server/db { Schema }
 import server/scenarios { Reply, TestClient, as_user }
 import server/test_db
@@ -102,4 +103,24 @@ pub fn invoice(number: Str, date: Str, lines: [(Str, Money)]) -> Text {
 
 pub fn Office.buy(self, number: Str, date: Str, lines: [(Str, Money)]) -> Int {
   added_id(@enter("/invoices", invoice(number, date, lines)))
+}
+
+// Each line is the number of an invoice's line, and an amount.
+pub fn goods_return(number: Str, date: Str, lines: [(Int, Money)]) -> Text {
+  items =
+    lines.map(((line, amount)) => json.object().put("line", line).put("amount", amount).finish())
+  document(number, date, items)
+}
+
+pub fn Office.send_back(self, bought: Int, number: Str, date: Str, lines: [(Int, Money)]) -> Int {
+  added_id(@enter("/invoices/{bought}/returns", goods_return(number, date, lines)))
+}
+
+// Sends a write straight to the database, as a faulty route or another program might.
+pub fn database_refuses(statement: sql.Statement) -> Bool {
+  with db.Pool = db.new_pool(), db.Db = test_db.of_scene() {
+    db.transaction(tx => tx.execute(statement)) catch _ { return true }
+  }
+
+  false
 }
