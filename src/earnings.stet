@@ -1,4 +1,5 @@
 // Decides which lines earn under each of a supplier's agreements, and adds up what they earn.
+import json { Json }
 import ./money { Total }
 import ./terms { Agreement, Purchase }
 import ./tiers
@@ -36,6 +37,7 @@ fn counted_toward(agreement: Agreement, purchases: [Purchase]) -> Total {
 
 // `lost_to` has the id of the agreement that the line earns under instead.
 pub type Verdict = earns | not_eligible | no_tier | lost_to(Int)
+pub Verdict is Json
 
 // Returns what becomes of one purchase under each of `ranked`.
 pub fn verdicts(ranked: [Contender], purchase: Purchase) -> List<Verdict> {

@@ -15,6 +15,7 @@ import ./agreements
 import ./database
 import ./invoices
 import ./returns
+import ./statements
 import ./suppliers
 
 fn add_routes(edit router: http.Router<Text>) {
@@ -23,6 +24,7 @@ fn add_routes(edit router: http.Router<Text>) {
   agreements.add_routes(edit router)
   invoices.add_routes(edit router)
   returns.add_routes(edit router)
+  statements.add_routes(edit router)
   router.health("/healthz", () => true)
 }
 

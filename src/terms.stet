@@ -1,5 +1,6 @@
 // What a supplier has promised, and which purchases the promise is about.
 import json { Json }
+import sql { Row }
 import time { Date }
 import ./fields { Code, Day, Name }
 import ./money { Total }
@@ -8,6 +9,7 @@ import ./tiers { Basis, Tiers }
 // Goods that were bought, less whatever has been returned of them since. `date` is the invoice's,
 // so a return reduces the period of its purchase.
 pub data Purchase { date: Date, sku: Code, category: Code, net: Total }
+pub Purchase is Json, Row
 
 pub type Codes = Set<Code> where it.size <= 500
 
@@ -58,6 +60,11 @@ pub fn Terms.is_counted(self, purchase: Purchase) -> Bool {
 // Whether the purchase would earn, given a tier and no agreement that excludes this one.
 pub fn Terms.is_eligible(self, purchase: Purchase) -> Bool {
   @runs_on(purchase.date) and @earns.has(purchase)
+}
+
+// A product or a category that isn't in one of these makes no difference to the agreement.
+pub fn Terms.named_goods(self) -> List<Goods> {
+  [@counts.only else Goods {}, @counts.except, @earns.only else Goods {}, @earns.except]
 }
 
 // It's enough for either to name the other.

@@ -1,0 +1,57 @@
+// Reads what was bought from a supplier, in the form that earnings.stet works on.
+import sql { Row }
+import time { Date }
+import server/db { Tx }
+import ./access
+import ./agreements
+import ./earnings { Contender, Standing }
+import ./terms { Agreement, Purchase }
+
+pub data Line { invoice_id: Int, line: Int, purchase: Purchase }
+pub Line is Row
+
+// Every line, less all of its returns, whenever they were made. With `through`, it leaves out
+// what was bought after that day.
+pub fn lines(supplier: Int, through: Date?) -> sql.Rows<Line> {
+  rows: sql.Rows<Line> = """
+    select invoice_id, line, date, sku, category, amount - returned as net
+    from {access.invoice_lines(supplier)}
+    join {access.invoices(supplier)} on invoice.id = invoice_line.invoice_id
+    """
+
+  if through is some(last) { rows.where("date <= {last}") } else { rows }
+}
+
+// There may be millions of lines, so the database adds up those that no agreement can tell apart:
+// they're between the same starts and ends, and differ only in codes that no agreement names. Any
+// of a group's dates and codes can then stand for all of them.
+fn totals(edit tx: Tx, supplier: Int, agreed: [Agreement], through: Date?) -> List<Purchase> {
+  if agreed.is_empty() { return [] }
+  starts = agreed.map(agreement => agreement.terms.starts_on).sorted()
+  ends = agreed.map(agreement => agreement.terms.ends_on).sorted()
+  named = agreed.flat_map(agreement => agreement.terms.named_goods())
+  skus = Set.of(named.flat_map(goods => goods.skus.keys()))
+  categories = Set.of(named.flat_map(goods => goods.categories.keys()))
+  tx.all<Purchase>("""
+    select min(date) as date, min(sku) as sku, min(category) as category, sum(net) as net
+    from {lines(supplier, through)}
+    group by
+      width_bucket(date, {starts}::date[]),
+      width_bucket(date - 1, {ends}::date[]),
+      case when sku = any({skus}::text[]) then sku end,
+      case when category = any({categories}::text[]) then category end
+    """)
+}
+
+pub fn contenders(edit tx: Tx, supplier: Int, through: Date?) -> List<Contender> {
+  agreed = agreements.all_with(edit tx, supplier)
+  earnings.rank(agreed, totals(edit tx, supplier, agreed, through))
+}
+
+// What each of the supplier's agreements has earned, in the order that they were entered.
+pub fn standings(edit tx: Tx, supplier: Int, through: Date?) -> List<Standing> {
+  agreed = agreements.all_with(edit tx, supplier)
+  bought = totals(edit tx, supplier, agreed, through)
+  earnings.standings(earnings.rank(agreed, bought), bought)
+    .sorted_by(standing => standing.agreement.id)
+}

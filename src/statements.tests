@@ -1,0 +1,65 @@
+import keys
+import server/scenarios
+import ./office { Office, agreement, with_server }
+
+with scenarios, Keys, keys.KeyChecks = office.fake_keys()
+
+test "a statement shows what counts, what earns and how far the next tier is" {
+  with_server(() => {
+    acme = Office.open()
+    id = acme.agree(
+      agreement(
+        tiers: `[{"threshold":1000,"percent":2},{"threshold":5000,"percent":3}]`,
+        counts: `{"except":{"categories":["parts"]}}`,
+        earns: `{"except":{"skus":["freight-1"]}}`,
+      )
+    )
+
+    _ = acme.buy("a", "2026-02-01", [("pumps", 900), ("freight", 100), ("parts", 50)])
+    _ = acme.with_supplier("bolt").buy("a", "2026-02-01", [("pumps", 9000)])
+    shown = acme.get("/agreements/{id}/statement")
+    expect shown.json_at("counted") == "1000.00" and shown.json_at("earning") == "950.00"
+    expect shown.json_at("earned") == "19.00" and shown.json_at("tier.percent") == "2.000"
+    expect shown.json_at("next_tier.distance") == "4000.00"
+
+    lines = acme.get("/agreements/{id}/lines")
+    expect [0, 1, 2].map(at => lines.json_at("items.{at}.counts")) == ["true", "true", "false"]
+    expect [0, 1, 2].map(at => lines.text_at("items.{at}.verdict"))
+      == ["earns", "not_eligible", "earns"]
+    expect acme.get("/agreements/99/{each("lines", "statement")}").status() == 404
+  })
+}
+
+test "a return reduces the year of its purchase, even if that loses a tier" {
+  with_server(() => {
+    acme = Office.open()
+    (last_year, this_year) = (acme.agree(agreement(2026)), acme.agree(agreement(2027)))
+    december = acme.buy("a", "2026-12-31", [("pumps", 1000)])
+    _ = acme.buy("b", "2027-01-01", [("pumps", 1500)])
+    expect acme.get("/agreements/{last_year}/statement").json_at("earned") == "20.00"
+
+    _ = acme.send_back(december, "r", "2027-02-01", [(1, 0.01)])
+    shown = acme.get("/agreements/{last_year}/statement")
+    expect shown.json_at("earned") == "0.00" and shown.json_at("tier") == "null"
+    expect shown.json_at("next_tier.distance") == "0.01"
+    expect acme.get("/agreements/{this_year}/statement").json_at("earned") == "30.00"
+    expect acme.get("/agreements/{this_year}/lines").int_at("items.size") == 1
+  })
+}
+
+test "a line says which agreement took it, and its verdict can be asked for as of a day" {
+  with_server(() => {
+    acme = Office.open()
+    annual = acme.agree(agreement(tiers: `[{"threshold":0,"percent":1}]`))
+    better = acme.agree(agreement(priority: 1, excludes: [annual]))
+    _ = acme.buy("a", "2026-03-31", [("pumps", 600)])
+    _ = acme.buy("b", "2026-04-01", [("pumps", 600)])
+    first = acme.get("/agreements/{annual}/lines?limit=1")
+    expect first.int_at("items.0.verdict.lost_to") == better
+    second = acme.get("/agreements/{annual}/lines?after={first.text_at("next")}")
+    expect second.text_at("items.0.date") == "2026-04-01"
+
+    in_march = acme.get("/agreements/{annual}/lines?through=2026-03-31")
+    expect in_march.int_at("items.size") == 1 and in_march.text_at("items.0.verdict") == "earns"
+  })
+}
