@@ -158,3 +158,14 @@ pub fn return_lines(supplier: Int) -> sql.Rows<ReturnLines> {
 pub fn LockedSupplier.return_lines(self) -> sql.Writable<ReturnLines, sql.Everyone> {
   ReturnLines.rows().restrict_to("supplier_id = {@id}")
 }
+
+pub type Claims {}
+Claims is tables.Shared { name = "claim" }
+
+pub fn claims(supplier: Int) -> sql.Rows<Claims> {
+  Claims.rows().where("supplier_id = {supplier}").read_only()
+}
+
+pub fn LockedSupplier.claims(self) -> sql.Writable<Claims, sql.Everyone> {
+  Claims.rows().restrict_to("supplier_id = {@id}")
+}

@@ -79,6 +79,12 @@ fn delete_agreement(buyer: Buyer, edit tx: Tx, supplier: Int, id: Int) {
     fail error.conflict("Another agreement excludes this one.", code: "in_use")
   }
 
+  claim_id =
+    tx.one<Int>("select id from {access.claims(supplier)} where agreement_id = {id} limit 1")
+  if claim_id is not none {
+    fail error.conflict("It has been claimed on.", code: "in_use")
+  }
+
   tx.must_change("delete from {locked.agreements()} where id = {id}")
   tx.log_after_commit("account {buyer.id} deleted agreement {id}")
 }

@@ -103,5 +103,32 @@ pub Migrations is db.Schema {
             and invoice_id = invoice_line.invoice_id and line = invoice_line.line)
         """,
     ),
+    db.step(
+      "create_claim",
+      """
+        alter table supplier add claimed_through date;
+        create table claim (
+          id bigserial primary key,
+          supplier_id bigint not null,
+          agreement_id bigint not null,
+          quarter text not null,
+          prepared_at timestamptz not null default now(),
+          counted numeric(15, 2) not null,
+          earning numeric(15, 2) not null,
+          earned numeric(15, 2) not null check (earned between 0 and earning),
+          claimed_before numeric(15, 2) not null,
+          amount numeric(15, 2) not null check (amount = earned - claimed_before),
+          foreign key (supplier_id, agreement_id) references agreement (supplier_id, id));
+        create index claim_by_supplier on claim (supplier_id, id);
+        create index claim_by_agreement on claim (agreement_id)
+        """,
+    ),
+    db_rules.on_insert(
+      "claims_add_up",
+      "claim",
+      "new.earned = (select sum(amount) from claim where agreement_id = new.agreement_id)",
+    ),
+    db_rules.on_update("claim_is_final", "claim", "false"),
+    db_rules.on_delete("claim_is_kept", "claim", "false"),
   ]
 }

@@ -12,6 +12,7 @@ import server/http
 import ./access { Role }
 import ./accounts
 import ./agreements
+import ./claims
 import ./database
 import ./invoices
 import ./returns
@@ -25,6 +26,7 @@ fn add_routes(edit router: http.Router<Text>) {
   invoices.add_routes(edit router)
   returns.add_routes(edit router)
   statements.add_routes(edit router)
+  claims.add_routes(edit router)
   router.health("/healthz", () => true)
 }
 

@@ -116,6 +116,10 @@ pub fn Office.send_back(self, bought: Int, number: Str, date: Str, lines: [(Int,
   added_id(@enter("/invoices/{bought}/returns", goods_return(number, date, lines)))
 }
 
+pub fn Office.prepare(self, quarter: Str) -> Reply {
+  @buyer.post(@path("/claims"), json.object().put("quarter", quarter).finish())
+}
+
 // Sends a write straight to the database, as a faulty route or another program might.
 pub fn database_refuses(statement: sql.Statement) -> Bool {
   with db.Pool = db.new_pool(), db.Db = test_db.of_scene() {

@@ -1,0 +1,113 @@
+// Prepares a quarter's claims on a supplier. All of its agreements are claimed together, so a line
+// that has moved from one to another is given back and claimed again in the same step.
+import error
+import json { Json }
+import sql { Row }
+import time
+import server/db { Page, Tx }
+import server/http { SignedIn }
+import server/row
+import server/row_ids
+import server/verbs { Verbs }
+import ./access { Buyer }
+import ./earnings { Standing }
+import ./fields { Paging }
+import ./money { Money }
+import ./purchases
+import ./quarter { Quarter }
+
+pub fn add_routes(edit router: http.Router<Text>) {
+  router.query("GET /suppliers/:supplier/claims", list_claims)
+  router.change("POST /suppliers/:supplier/claims", prepare_claims)
+}
+
+// A claim keeps the figures that it was worked out from. A negative `amount` gives back some of
+// what was claimed before.
+pub data Claim {
+  id: Int,
+  agreement_id: Int,
+  quarter: Quarter,
+  prepared_at: Moment,
+  counted: Money,
+  earning: Money,
+  earned: Money,
+  claimed_before: Money,
+  amount: Money,
+}
+
+pub Claim is Json, Row
+
+// A claim is never deleted, so a repeated request can always be shown it again.
+pub Claim is row_ids.Searchable { skip quarter }
+
+pub fn all_on(edit tx: Tx, supplier: Int) -> List<Claim> {
+  tx.all<Claim>("select * from {access.claims(supplier)} order by id")
+}
+
+// What there is to claim now, which is negative if more has been claimed than is earned.
+pub fn unclaimed(standing: Standing, earlier: [Claim]) -> Money {
+  claim result
+    == standing.earned - earlier.sum(prepared => {
+      if prepared.agreement_id == standing.agreement.id { prepared.amount } else { 0 }
+    })
+
+  var left: Money = standing.earned
+  for prepared in earlier {
+    if prepared.agreement_id == standing.agreement.id { left -= prepared.amount }
+  }
+
+  left
+}
+
+data Search is http.Query { quarter: Quarter? = none }
+
+fn list_claims(
+  _: SignedIn<Text>,
+  edit tx: Tx,
+  supplier: Int,
+  search: Search,
+  paging: Paging,
+) -> Page<Claim> {
+  access.require_supplier(edit tx, supplier)
+  var rows = access.claims(supplier)
+  if search.quarter is some(wanted) { rows = rows.where("quarter = {wanted}") }
+  tx.page<Claim>(rows, "id", paging.page())
+}
+
+data Request is Json { quarter: Quarter }
+data Prepared is Json { claims: List<Claim>, total: Money }
+
+// The latest quarter may be prepared again, which only claims what has changed since.
+fn prepare_claims(_: Buyer, edit tx: Tx, supplier: Int, request: Request) -> Prepared {
+  locked = access.lock_supplier(edit tx, supplier)
+  last_day = request.quarter.last_day()
+  if last_day >= time.date(Clock.now()) {
+    fail error.conflict("That quarter hasn't ended.", code: "quarter_open")
+  }
+
+  // Going back would give up what the later quarters earned.
+  advanced = tx.execute_and_count("""
+    update {locked.row()} set claimed_through = {last_day}
+    where claimed_through is null or claimed_through <= {last_day}
+    """)
+
+  if advanced == 0 {
+    fail error.conflict("A later quarter has been prepared.", code: "quarter_passed")
+  }
+
+  earlier = all_on(edit tx, supplier)
+  var claims = List<Claim>()
+  for standing in purchases.standings(edit tx, supplier, last_day) {
+    amount = unclaimed(standing, earlier)
+    if amount == 0 { continue }
+    claims.push(row.required(tx.execute_one<Claim>("""
+      insert into {locked.claims()}
+        (supplier_id, agreement_id, quarter, counted, earning, earned, claimed_before, amount)
+      values ({supplier}, {standing.agreement.id}, {request.quarter}, {standing.counted},
+        {standing.earning}, {standing.earned}, {standing.earned - amount}, {amount})
+      returning *
+      """)))
+  }
+
+  Prepared { total: claims.sum(prepared => prepared.amount), claims }
+}
