@@ -169,3 +169,25 @@ pub fn claims(supplier: Int) -> sql.Rows<Claims> {
 pub fn LockedSupplier.claims(self) -> sql.Writable<Claims, sql.Everyone> {
   Claims.rows().restrict_to("supplier_id = {@id}")
 }
+
+pub type Credits {}
+Credits is tables.Shared { name = "credit" }
+
+pub fn credits(supplier: Int) -> sql.Rows<Credits> {
+  Credits.rows().where("supplier_id = {supplier}").read_only()
+}
+
+pub fn LockedSupplier.credits(self) -> sql.Writable<Credits, sql.Everyone> {
+  Credits.rows().restrict_to("supplier_id = {@id}")
+}
+
+pub type CreditLines {}
+CreditLines is tables.Shared { name = "credit_line" }
+
+pub fn credit_lines(supplier: Int) -> sql.Rows<CreditLines> {
+  CreditLines.rows().where("supplier_id = {supplier}").read_only()
+}
+
+pub fn LockedSupplier.credit_lines(self) -> sql.Writable<CreditLines, sql.Everyone> {
+  CreditLines.rows().restrict_to("supplier_id = {@id}")
+}

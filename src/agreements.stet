@@ -79,10 +79,13 @@ fn delete_agreement(buyer: Buyer, edit tx: Tx, supplier: Int, id: Int) {
     fail error.conflict("Another agreement excludes this one.", code: "in_use")
   }
 
-  claim_id =
-    tx.one<Int>("select id from {access.claims(supplier)} where agreement_id = {id} limit 1")
-  if claim_id is not none {
-    fail error.conflict("It has been claimed on.", code: "in_use")
+  used = tx.all<Int>("""
+    select agreement_id from {access.claims(supplier)} where agreement_id = {id}
+    union select agreement_id from {access.credit_lines(supplier)} where agreement_id = {id}
+    """)
+
+  if not used.is_empty() {
+    fail error.conflict("It has claims or credits.", code: "in_use")
   }
 
   tx.must_change("delete from {locked.agreements()} where id = {id}")

@@ -130,5 +130,37 @@ pub Migrations is db.Schema {
     ),
     db_rules.on_update("claim_is_final", "claim", "false"),
     db_rules.on_delete("claim_is_kept", "claim", "false"),
+    db.step(
+      "create_credit",
+      """
+        create table credit (
+          id bigserial primary key,
+          supplier_id bigint not null references supplier,
+          number text not null,
+          date date not null,
+          unique (supplier_id, id),
+          unique (supplier_id, number));
+        create table credit_line (
+          supplier_id bigint not null,
+          credit_id bigint not null,
+          line integer not null,
+          agreement_id bigint not null,
+          amount numeric(15, 2) not null,
+          primary key (supplier_id, credit_id, line),
+          foreign key (supplier_id, credit_id) references credit (supplier_id, id)
+            on delete cascade,
+          foreign key (supplier_id, agreement_id) references agreement (supplier_id, id));
+        create index credit_line_by_agreement on credit_line (agreement_id)
+        """,
+    ),
+    db_rules.always(
+      "credits_in_range",
+      "agreement",
+      """
+        (select coalesce(sum(amount), 0) from credit_line where agreement_id = agreement.id)
+          between 0 and 9999999999999.99
+        """,
+      message: "An agreement's credits can't add up to less than zero, or reach ten trillion.",
+    ),
   ]
 }

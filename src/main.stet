@@ -13,6 +13,7 @@ import ./access { Role }
 import ./accounts
 import ./agreements
 import ./claims
+import ./credits
 import ./database
 import ./invoices
 import ./returns
@@ -27,6 +28,7 @@ fn add_routes(edit router: http.Router<Text>) {
   returns.add_routes(edit router)
   statements.add_routes(edit router)
   claims.add_routes(edit router)
+  credits.add_routes(edit router)
   router.health("/healthz", () => true)
 }
 

@@ -120,6 +120,18 @@ pub fn Office.prepare(self, quarter: Str) -> Reply {
   @buyer.post(@path("/claims"), json.object().put("quarter", quarter).finish())
 }
 
+// Each line is an agreement's id, and an amount.
+pub fn credit(number: Str, lines: [(Int, Money)]) -> Text {
+  items = lines.map(
+    ((id, amount)) => json.object().put("agreement_id", id).put("amount", amount).finish()
+  )
+  document(number, "2027-02-01", items)
+}
+
+pub fn Office.receive(self, number: Str, lines: [(Int, Money)]) -> Int {
+  added_id(@enter("/credits", credit(number, lines)))
+}
+
 // Sends a write straight to the database, as a faulty route or another program might.
 pub fn database_refuses(statement: sql.Statement) -> Bool {
   with db.Pool = db.new_pool(), db.Db = test_db.of_scene() {

@@ -1,0 +1,76 @@
+// Clerks enter the credit notes that suppliers send. One that was entered wrongly is deleted and
+// entered again.
+import error
+import format
+import json { Json }
+import sql { Row }
+import time { Date }
+import server/db { Page, Tx }
+import server/http { Created, SignedIn }
+import server/verbs { Verbs }
+import ./access { Clerk }
+import ./fields { Added, Code, Day, Lines, Paging }
+import ./money { Money }
+
+pub fn add_routes(edit router: http.Router<Text>) {
+  router.query("GET /suppliers/:supplier/credits", list_credits)
+  router.change("POST /suppliers/:supplier/credits", add_credit)
+  router.query("GET /suppliers/:supplier/credits/:id", show_credit)
+  router.change("DELETE /suppliers/:supplier/credits/:id", delete_credit)
+}
+
+data Heading is Json, Row { id: Int, number: Code, date: Date }
+
+fn list_credits(_: SignedIn<Text>, edit tx: Tx, supplier: Int, paging: Paging) -> Page<Heading> {
+  access.require_supplier(edit tx, supplier)
+  tx.page<Heading>(access.credits(supplier), "id", paging.page())
+}
+
+// It's negative if the supplier takes back some of what it had credited.
+type Credited = Money where it != 0 and -money.max_total <= it <= money.max_total
+
+data Line is Json, Row { agreement_id: Int, amount: Credited }
+data Credit is Json { heading: format.Flat<Heading>, lines: List<Line> }
+
+fn show_credit(_: SignedIn<Text>, edit tx: Tx, supplier: Int, id: Int) -> Credit {
+  heading = error.found(tx.find<Heading>(access.credits(supplier), id))
+  lines = tx.all<Line>(
+    "select * from {access.credit_lines(supplier)} where credit_id = {id} order by line"
+  )
+
+  Credit { heading: format.Flat(heading), lines }
+}
+
+data NewCredit is Json { number: Code, date: Day, lines: Lines<Line> }
+data LineRow is Row { supplier_id: Int, credit_id: Int, line: Int, credited: Line }
+
+// The database's rule `credits_in_range` refuses one that takes back more than was credited.
+fn add_credit(_: Clerk, edit tx: Tx, supplier: Int, new: NewCredit) -> Created<Added> {
+  locked = access.lock_supplier(edit tx, supplier)
+  fields.refuse_future(new.date)
+  agreed = tx.all<Int>("select id from {access.agreements(supplier)}")
+  if new.lines.find_where(line => not agreed.has(line.agreement_id)) is some(at) {
+    refusal = error.bad_request("That isn't an agreement with this supplier.")
+    fail error.with_field(refusal, "lines[{at}].agreement_id")
+  }
+
+  added = tx.execute_one<Added>("""
+    insert into {locked.credits()} (supplier_id, number, date)
+    values ({supplier}, {new.number}, {new.date})
+    on conflict (supplier_id, number) do nothing returning id
+    """)
+    else fail error.conflict("That credit has been entered already.", code: "duplicate")
+
+  rows = List.filled_by(new.lines.size, at => {
+    LineRow { supplier_id: supplier, credit_id: added.id, line: at + 1, credited: new.lines[at] }
+  })
+
+  _ = tx.insert_all(locked.credit_lines(), rows)
+  Created(added)
+}
+
+fn delete_credit(clerk: Clerk, edit tx: Tx, supplier: Int, id: Int) {
+  locked = access.lock_supplier(edit tx, supplier)
+  tx.must_change("delete from {locked.credits()} where id = {id}")
+  tx.log_after_commit("account {clerk.id} deleted credit {id}")
+}
