@@ -10,13 +10,25 @@ import server/http { Created, SignedIn }
 import server/verbs { Verbs }
 import ./access { Clerk }
 import ./fields { Added, Code, Day, Lines, Paging }
-import ./money { Money }
+import ./money { Money, Total }
 
 pub fn add_routes(edit router: http.Router<Text>) {
   router.query("GET /suppliers/:supplier/credits", list_credits)
   router.change("POST /suppliers/:supplier/credits", add_credit)
   router.query("GET /suppliers/:supplier/credits/:id", show_credit)
   router.change("DELETE /suppliers/:supplier/credits/:id", delete_credit)
+}
+
+data Sum is Row { agreement_id: Int, credited: Total }
+
+// What has been credited under each agreement, by its id. One with no credits is left out.
+pub fn totals(edit tx: Tx, supplier: Int) -> Map<Int, Total> {
+  sums = tx.all<Sum>("""
+    select agreement_id, sum(amount) as credited from {access.credit_lines(supplier)}
+    group by agreement_id
+    """)
+
+  Map.of(sums, sum => (sum.agreement_id, sum.credited))
 }
 
 data Heading is Json, Row { id: Int, number: Code, date: Date }

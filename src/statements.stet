@@ -6,9 +6,12 @@ import server/db { Page, Tx }
 import server/http { SignedIn }
 import server/owned
 import server/verbs { Verbs }
+import ./claims { Claim }
+import ./credits
 import ./earnings { Standing, Verdict }
 import ./fields { Day }
-import ./money { Money }
+import ./matching { Balance, Settlement }
+import ./money { Money, Total }
 import ./purchases
 import ./terms { Purchase }
 import ./tiers { NextTier, Tier }
@@ -29,15 +32,45 @@ pub fn progress(standing: Standing) -> Progress {
   }
 }
 
-data Statement is Json { progress: format.Flat<Progress>, earning: Money, earned: Money }
+// An agreement's purchases, claims and credits, as they are now.
+pub data Position { standing: Standing, claims: List<Claim>, credited: Total }
+
+pub fn positions(edit tx: Tx, supplier: Int) -> List<Position> {
+  (prepared, credited) = (claims.all_on(edit tx, supplier), credits.totals(edit tx, supplier))
+  purchases.standings(edit tx, supplier, none).map(standing => Position {
+    claims: prepared.filter(one => one.agreement_id == standing.agreement.id),
+    credited: credited.get(standing.agreement.id) else 0,
+    standing,
+  })
+}
+
+pub fn Position.balance(self) -> Balance {
+  matching.balance(@standing.earned, @claims.sum(one => one.amount), @credited)
+}
+
+data SettledClaim is Json { prepared: format.Flat<Claim>, settlement: format.Flat<Settlement> }
+
+data Statement is Json {
+  progress: format.Flat<Progress>,
+  earning: Money,
+  balance: format.Flat<Balance>,
+  claims: List<SettledClaim>,
+  unmatched_credit: Money,
+}
 
 fn show_statement(_: SignedIn<Text>, edit tx: Tx, supplier: Int, id: Int) -> Statement {
-  standings = purchases.standings(edit tx, supplier, none)
-  standing = error.found(standings.first_where(standing => standing.agreement.id == id))
+  all = positions(edit tx, supplier)
+  position = error.found(all.first_where(one => one.standing.agreement.id == id))
+  matched = matching.match_credits(position.claims.map(one => one.amount), position.credited)
   Statement {
-    progress: format.Flat(progress(standing)),
-    earning: standing.earning,
-    earned: standing.earned,
+    progress: format.Flat(progress(position.standing)),
+    earning: position.standing.earning,
+    balance: format.Flat(position.balance()),
+    claims: List.filled_by(position.claims.size, at => SettledClaim {
+      prepared: format.Flat(position.claims[at]),
+      settlement: format.Flat(matched.settlements[at]),
+    }),
+    unmatched_credit: matched.unmatched,
   }
 }
 

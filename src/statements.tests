@@ -63,3 +63,26 @@ test "a line says which agreement took it, and its verdict can be asked for as o
     expect in_march.int_at("items.size") == 1 and in_march.text_at("items.0.verdict") == "earns"
   })
 }
+
+test "a statement matches credits to claims, and shows what a return leaves overpaid" {
+  with_server(() => {
+    acme = Office.open()
+    (id, other) = (acme.agree(agreement(2026)), acme.agree(agreement(2027)))
+    bought = acme.buy("a", "2026-02-01", [("pumps", 1000)])
+    _ = acme.buy("b", "2026-05-01", [("pumps", 500)])
+    _ = acme.buy("c", "2026-08-01", [("pumps", 250)])
+    for quarter in ["2026-Q1", "2026-Q2"] { _ = acme.prepare(quarter) }
+    _ = acme.receive("c", [(id, 24), (other, 99)])
+
+    shown = acme.get("/agreements/{id}/statement")
+    figures = ["earned", "claimed", "unclaimed", "credited", "unpaid", "overpaid"]
+    expect figures.map(name => shown.json_at(name)).join(" ") == "35.00 30.00 5.00 24.00 11.00 0.00"
+    expect [0, 1].map(at => shown.json_at("claims.{at}.outstanding")) == ["0.00", "6.00"]
+
+    _ = acme.send_back(bought, "r", "2026-09-01", [(1, 1000)])
+    _ = acme.prepare("2026-Q3")
+    later = acme.get("/agreements/{id}/statement")
+    expect figures.map(name => later.json_at(name)).join(" ") == "0.00 0.00 0.00 24.00 0.00 24.00"
+    expect later.json_at("unmatched_credit") == "24.00"
+  })
+}

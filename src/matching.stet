@@ -1,0 +1,81 @@
+// Matches an agreement's credits against its claims, and against what it has earned. Nothing here
+// is stored, so it doesn't matter whether a credit arrives before its claim or after.
+import json { Json }
+import ./money { Money, Total }
+
+pub data Balance {
+  earned: Money,
+  claimed: Money,
+  credited: Money,
+  unclaimed: Money,  // negative if the next claim will give some back
+  unpaid: Money,     // earned and not credited, whether or not it has been claimed
+  overpaid: Money,   // credited and not earned
+}
+
+pub Balance is Json
+
+pub fn balance(earned: Total, claimed: Total, credited: Total) -> Balance {
+  claim result.earned == earned and result.claimed == claimed and result.credited == credited
+  claim claimed + result.unclaimed == earned
+  claim credited + result.unpaid == earned + result.overpaid
+  claim min(result.unpaid, result.overpaid) == 0
+
+  Balance {
+    earned,
+    claimed,
+    credited,
+    unclaimed: earned - claimed,
+    unpaid: max(earned - credited, 0),
+    overpaid: max(credited - earned, 0),
+  }
+}
+
+// What became of one claim. `withdrawn` is the part that negative claims have given back.
+pub data Settlement { withdrawn: Money, credited: Money, outstanding: Money }
+pub Settlement is Json
+
+// There's a settlement for each claim. `unmatched` is the credit that no claim has asked for.
+pub data Matched { settlements: List<Settlement>, unmatched: Money }
+
+// `amounts` are the claims, oldest first. What was given back cancels the oldest, and the credits
+// then pay the oldest that are left.
+pub fn match_credits(amounts: [Money], credited: Total) -> Matched {
+  claim result.settlements.size == amounts.size
+  claim every at, settled in result.settlements { splits(settled, amounts[at]) }
+
+  // No credit is lost or used twice, and no debt is hidden or made up.
+  claim result.unmatched >= 0
+  claim result.settlements.sum(settled => settled.credited) + result.unmatched == credited
+  claim result.settlements.sum(settled => settled.outstanding) == max(amounts.sum() - credited, 0)
+
+  var given_back = -amounts.sum(amount => min(amount, 0))
+  var unmatched: Money = credited
+  var settlements = List<Settlement>()
+  for at, amount in amounts {
+    // Nothing is outstanding until both have been used up.
+    invariant given_back >= 0 and unmatched >= 0
+    invariant min(settlements.sum(settled => settled.outstanding), given_back + unmatched) == 0
+    invariant settlements.sum(settled => settled.outstanding) - given_back - unmatched
+      == amounts[..at].sum() + amounts[at..].sum(later => min(later, 0)) - credited
+
+    asked = max(amount, 0)
+    withdrawn = min(asked, given_back)
+    paid = min(asked - withdrawn, unmatched)
+    given_back -= withdrawn
+    unmatched -= paid
+    settlements.push(Settlement {
+      withdrawn,
+      credited: paid,
+      outstanding: asked - withdrawn - paid,
+    })
+  }
+
+  Matched { settlements, unmatched }
+}
+
+spec fn splits(settled: Settlement, amount: Money) -> Bool {
+  settled.withdrawn >= 0
+    and settled.credited >= 0
+    and settled.outstanding >= 0
+    and settled.withdrawn + settled.credited + settled.outstanding == max(amount, 0)
+}

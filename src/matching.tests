@@ -1,0 +1,26 @@
+fn outstanding(amounts: [Money], credited: Total) -> List<Money> {
+  match_credits(amounts, credited).settlements.map(settled => settled.outstanding)
+}
+
+test "credits pay the oldest claims first" {
+  expect outstanding([100, 50, 25], 0) == [100, 50, 25]
+  expect outstanding([100, 50, 25], 120.01) == [0, 29.99, 25]
+  expect outstanding([100, 50, 25], 175) == [0, 0, 0]
+}
+
+test "a claim that was given back isn't waiting for a credit" {
+  matched = match_credits([100, -100, 150], 140)
+  expect matched.settlements[0] == Settlement { withdrawn: 100, credited: 0, outstanding: 0 }
+  expect matched.settlements[2] == Settlement { withdrawn: 0, credited: 140, outstanding: 10 }
+}
+
+test "credit beyond what's claimed stays unmatched" {
+  expect match_credits([], 5).unmatched == 5
+  expect match_credits([100, -30], 100).unmatched == 30
+}
+
+test "a rebate is either unpaid or overpaid" {
+  expect balance(100, 80, 30).unpaid == 70 and balance(100, 80, 30).overpaid == 0
+  expect balance(0, 80, 30).unpaid == 0 and balance(0, 80, 30).overpaid == 30
+  expect balance(0, 80, 30).unclaimed == -80
+}
