@@ -66,6 +66,16 @@ pub Clerk is verbs.Caller<Text> {
   }
 }
 
+pub check Manager {}
+
+pub Manager is verbs.Caller<Text> {
+  checks = ["manager"]
+  fn admit(take by: SignedIn<Text>, _given: (), edit _tx: NoDatabase) -> Manager {
+    require_role(by, :manager)
+    Manager {}
+  }
+}
+
 // ## Tables
 
 pub type Accounts {}

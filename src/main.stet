@@ -16,6 +16,7 @@ import ./claims
 import ./credits
 import ./database
 import ./invoices
+import ./reports
 import ./returns
 import ./statements
 import ./suppliers
@@ -29,6 +30,7 @@ fn add_routes(edit router: http.Router<Text>) {
   statements.add_routes(edit router)
   claims.add_routes(edit router)
   credits.add_routes(edit router)
+  reports.add_routes(edit router)
   router.health("/healthz", () => true)
 }
 

@@ -1,0 +1,84 @@
+// What managers see: the rebates that are unpaid, and the distance to each next tier. Both reports
+// come a page of suppliers at a time, and each page shows one moment.
+import format
+import json { Json }
+import time { Date }
+import server/db { Page, Tx }
+import server/http
+import server/verbs { Verbs }
+import ./access { Manager }
+import ./fields { Paging }
+import ./matching { Balance }
+import ./money { Money }
+import ./purchases
+import ./statements { Progress }
+import ./suppliers { Supplier }
+
+pub fn add_routes(edit router: http.Router<Text>) {
+  router.query("GET /reports/unpaid", report_unpaid)
+  router.query("GET /reports/tiers", report_tiers)
+}
+
+data Unsettled is Json { agreement_id: Int, name: Text, balance: format.Flat<Balance> }
+
+// What's overpaid under one agreement isn't set against what's unpaid under another.
+data Debts is Json {
+  supplier: Supplier,
+  unpaid: Money,
+  overpaid: Money,
+  agreements: List<Unsettled>,
+}
+
+fn report_unpaid(_: Manager, edit tx: Tx, paging: Paging) -> Page<Debts> {
+  page = tx.page<Supplier>(access.suppliers(), "id", paging.page())
+  Page { items: page.items.map(supplier => debts_of(edit tx, supplier)), next: page.next }
+}
+
+fn debts_of(edit tx: Tx, supplier: Supplier) -> Debts {
+  var debts = Debts { supplier, unpaid: 0, overpaid: 0, agreements: [] }
+  for position in statements.positions(edit tx, supplier.id) {
+    (agreement, balance) = (position.standing.agreement, position.balance())
+    if balance.earned == balance.credited and balance.unclaimed == 0 { continue }
+    debts.unpaid += balance.unpaid
+    debts.overpaid += balance.overpaid
+    debts.agreements.push(Unsettled {
+      agreement_id: agreement.id,
+      name: agreement.terms.name,
+      balance: format.Flat(balance),
+    })
+  }
+
+  debts
+}
+
+data Target is Json {
+  agreement_id: Int,
+  name: Text,
+  ends_on: Date,
+  progress: format.Flat<Progress>,
+}
+
+data Targets is Json { supplier: Supplier, agreements: List<Target> }
+
+fn report_tiers(_: Manager, edit tx: Tx, paging: Paging) -> Page<Targets> {
+  today = time.date(Clock.now())
+  page = tx.page<Supplier>(access.suppliers(), "id", paging.page())
+  Page {
+    items: page.items.map(supplier => targets_with(edit tx, supplier, today)),
+    next: page.next,
+  }
+}
+
+// Once an agreement has ended, buying more can't bring its next tier closer.
+fn targets_with(edit tx: Tx, supplier: Supplier, today: Date) -> Targets {
+  agreements = purchases.standings(edit tx, supplier.id, none)
+    .filter(standing => today <= standing.agreement.terms.ends_on)
+    .map(standing => Target {
+      agreement_id: standing.agreement.id,
+      name: standing.agreement.terms.name,
+      ends_on: standing.agreement.terms.ends_on,
+      progress: format.Flat(statements.progress(standing)),
+    })
+
+  Targets { supplier, agreements }
+}

@@ -1,0 +1,46 @@
+import keys
+import server/scenarios
+import ./office { Office, agreement, with_server }
+
+with scenarios, Keys, keys.KeyChecks = office.fake_keys()
+
+test "the unpaid report has each agreement that isn't settled, and doesn't net them" {
+  with_server(() => {
+    acme = Office.open()
+    [settled, overpaid, unpaid] = [2024, 2025, 2026].map(year => {
+      _ = acme.buy("{year}", "{year}-06-01", [("pumps", 1000)])
+      acme.agree(agreement(year))
+    }) else panic("there are three")
+
+    _ = acme.prepare("2025-Q4")
+    _ = acme.receive("c", [(settled, 20), (overpaid, 25), (unpaid, 0.01)])
+    _ = acme.with_supplier("bolt")
+
+    report = acme.manager.get("/reports/unpaid?limit=1")
+    expect report.json_at("items.0.unpaid") == "19.99"
+      and report.json_at("items.0.overpaid") == "5.00"
+    expect report.int_at("items.0.agreements.size") == 2
+    expect report.int_at("items.0.agreements.1.agreement_id") == unpaid
+    expect report.json_at("items.0.agreements.1.unclaimed") == "20.00"
+
+    rest = acme.manager.get("/reports/unpaid?after={report.text_at("next")}")
+    expect rest.text_at("items.0.supplier.code") == "BOLT"
+      and rest.json_at("items.0.unpaid") == "0.00"
+  })
+}
+
+test "the tiers report has the distance to the next tier of each agreement that hasn't ended" {
+  with_server(() => {
+    acme = Office.open()
+    _ = acme.agree(agreement(2027).replace("2027-12-31", "2027-02-28"))
+    _ = acme.agree(agreement(2027).replace("2027-12-31", "2027-03-01"))
+    _ = acme.agree(agreement(2027, counts: `{"only":{"categories":["pumps"]}}`))
+    _ = acme.buy("a", "2027-01-10", [("pumps", 749.50), ("valves", 300)])
+
+    report = acme.manager.get("/reports/tiers")
+    expect report.int_at("items.0.agreements.size") == 2
+    expect report.json_at("items.0.agreements.0.next_tier") == "null"
+    expect report.json_at("items.0.agreements.1.next_tier")
+      == `{"threshold":1000.00,"percent":2.000,"distance":250.50}`
+  })
+}
