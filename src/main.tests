@@ -1,6 +1,9 @@
 // Scenes about the server as a whole. Those about one kind of record are beside its module.
+import server/access_test { Customer }
+import server/request_search
 import server/scenarios { anonymous }
-import ./office { admin, hire, with_server }
+import server/test_db
+import ./office { Office, admin, agreement, hire, invoice, with_server }
 
 with scenarios, Keys, KeyChecks = office.fake_keys()
 
@@ -16,5 +19,72 @@ test "only an admin hands out tokens, and a replaced or revoked one stops workin
     expect admin().get("/accounts").json_at("items.2") == `{"id":3,"name":"bo","role":"clerk"}`
     expect admin().delete("/accounts/3/token").status() == 204
     expect bo.get("/suppliers").status() == 401
+  })
+}
+
+// Sends each kind of document, for the tests below to copy and vary.
+fn set_up_office(name: Str) -> Customer {
+  (buyer, clerk) = (hire("{name} buyer", "buyer"), hire("{name} clerk", "clerk"))
+  manager = hire("{name} manager", "manager")
+  acme = Office { buyer, clerk, manager, supplier: 0 }.with_supplier(name)
+  id = acme.agree(agreement())
+  spare = acme.agree(agreement(basis: "excess", excludes: [id]))
+  _ = buyer.put(acme.path("/agreements/{spare}"), agreement(2025))
+  bought = acme.buy("a", "2026-02-01", [("pumps", 1500)])
+  _ = acme.buy("b", "2026-02-01", [("pumps", 1)])
+  _ = acme.prepare("2026-Q1")
+  _ = acme.send_back(bought, "r", "2026-04-01", [(1, 100)])
+  _ = acme.receive("c", [(id, 10)])
+
+  Customer {
+    people: [buyer, clerk, manager],
+    staff: [admin()],
+    staff_only: ["/accounts/*"],
+    refused: [
+      (buyer, "GET /reports/*"),
+      (clerk, "GET /reports/*"),
+      (
+        buyer,
+        "POST PUT DELETE /suppliers/:supplier/* except /suppliers/:supplier/agreements/* /suppliers/:supplier/claims",
+      ),
+      (
+        clerk,
+        "POST PUT DELETE /suppliers/* except /suppliers/:supplier/invoices/* /suppliers/:supplier/returns/* /suppliers/:supplier/credits/*",
+      ),
+      (manager, "POST PUT DELETE /*"),
+      (admin(), "POST PUT DELETE /suppliers/*"),
+    ],
+  }
+}
+
+// This finds each route by itself, including any that are added later.
+test "each role is refused what isn't its job" {
+  set_time_limit(5m)
+  access_test.run(with_server, set_up_office, [:shared("/suppliers/*"), :shared("/reports/*")])
+}
+
+test "no request breaks a rule of the database or gets a 500" (seed: request_search.Seed) {
+  set_time_limit(5m)
+  request_search.run(with_server, seed, set_up_office)
+}
+
+// This runs many times, with a different fault inside `simulate` each time.
+test "whatever fails, retries enter an invoice once and claim its rebate once" {
+  set_time_limit(5m)
+  with_server(() => {
+    acme = Office.open()
+    _ = acme.agree(agreement())
+    _ = acme.agree(agreement())
+    clerk = acme.clerk.with_header("idempotency-key", "k")
+    body = invoice("a", "2026-02-01", [("pumps", 600), ("valves", 400)])
+    simulate(() => {
+      _ = clerk.post(acme.path("/invoices"), body)
+      _ = acme.prepare("2026-Q1")
+    })
+
+    expect test_db.rows("select count(*) in (0, 2) from claim") == [[some("t")]]
+    expect clerk.post(acme.path("/invoices"), body).status() == 201
+    expect acme.prepare("2026-Q1").status() == 200
+    expect test_db.rows("select amount from claim") == [[some("20.00")], [some("20.00")]]
   })
 }
