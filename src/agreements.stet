@@ -27,6 +27,10 @@ pub fn all_with(edit tx: Tx, supplier: Int) -> List<Agreement> {
     .map(stored => stored.agreement())
 }
 
+pub fn ids_with(edit tx: Tx, supplier: Int) -> List<Int> {
+  tx.all<Int>("select id from {access.agreements(supplier)}")
+}
+
 fn list_agreements(
   _: SignedIn<Text>,
   edit tx: Tx,
@@ -44,7 +48,7 @@ fn show_agreement(_: SignedIn<Text>, edit tx: Tx, supplier: Int, id: Int) -> Agr
 
 fn add_agreement(_: Buyer, edit tx: Tx, supplier: Int, new: Terms) -> Created<Added> {
   locked = access.lock_supplier(edit tx, supplier)
-  others = all_with(edit tx, supplier)
+  others = ids_with(edit tx, supplier)
   if others.size >= terms.max_agreements {
     fail error.conflict("A supplier can have 200 agreements at most.", code: "over_quota")
   }
@@ -59,13 +63,13 @@ fn add_agreement(_: Buyer, edit tx: Tx, supplier: Int, new: Terms) -> Created<Ad
 // Claims that have been prepared stay as they are, and the next one makes up the difference.
 fn replace_terms(buyer: Buyer, edit tx: Tx, supplier: Int, id: Int, new: Terms) {
   locked = access.lock_supplier(edit tx, supplier)
-  check_exclusions(new, all_with(edit tx, supplier).filter(other => other.id != id))
+  check_exclusions(new, ids_with(edit tx, supplier).filter(other => other != id))
   tx.must_change("update {locked.agreements()} set terms = {json.AsText(new)} where id = {id}")
   tx.log_after_commit("account {buyer.id} changed the terms of agreement {id}")
 }
 
-fn check_exclusions(new: Terms, others: [Agreement]) {
-  if not new.excludes.all(id => others.any(other => other.id == id)) {
+fn check_exclusions(new: Terms, others: [Int]) {
+  if not new.excludes.all(id => others.has(id)) {
     fail error.with_field(
       error.bad_request("It can only exclude other agreements with the same supplier."),
       "excludes",
@@ -75,7 +79,11 @@ fn check_exclusions(new: Terms, others: [Agreement]) {
 
 fn delete_agreement(buyer: Buyer, edit tx: Tx, supplier: Int, id: Int) {
   locked = access.lock_supplier(edit tx, supplier)
-  if all_with(edit tx, supplier).any(other => other.terms.excludes.has(id)) {
+  excluded_by = tx.all<Int>("""
+    select id from {access.agreements(supplier)} where terms -> 'excludes' @> to_jsonb({id}::bigint)
+    """)
+
+  if not excluded_by.is_empty() {
     fail error.conflict("Another agreement excludes this one.", code: "in_use")
   }
 

@@ -9,6 +9,7 @@ import server/db { Page, Tx }
 import server/http { Created, SignedIn }
 import server/verbs { Verbs }
 import ./access { Clerk }
+import ./agreements
 import ./fields { Added, Code, Day, Lines, Paging }
 import ./money { Money, Total }
 
@@ -60,7 +61,7 @@ data LineRow is Row { supplier_id: Int, credit_id: Int, line: Int, credited: Lin
 fn add_credit(_: Clerk, edit tx: Tx, supplier: Int, new: NewCredit) -> Created<Added> {
   locked = access.lock_supplier(edit tx, supplier)
   fields.refuse_future(new.date)
-  agreed = tx.all<Int>("select id from {access.agreements(supplier)}")
+  agreed = agreements.ids_with(edit tx, supplier)
   if new.lines.find_where(line => not agreed.has(line.agreement_id)) is some(at) {
     refusal = error.bad_request("That isn't an agreement with this supplier.")
     fail error.with_field(refusal, "lines[{at}].agreement_id")

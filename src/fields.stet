@@ -51,3 +51,7 @@ expect Code.read(" pumps\t") == Code.read("PUMPS")
 expect Code.read("cafe\u{301}") == Code.read("CAFÉ")
 expect Code.read("  ") is none
 expect Code.read("x".repeat(64)) is not none and Code.read("x".repeat(65)) is none
+
+test "a code that's saved reads back the same" (text: Text) {
+  if Code.read(text) is some(code) { expect Code.read("{code}") == code }
+}

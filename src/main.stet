@@ -24,13 +24,18 @@ import ./suppliers
 fn add_routes(edit router: http.Router<Text>) {
   accounts.add_routes(edit router)
   suppliers.add_routes(edit router)
-  agreements.add_routes(edit router)
   invoices.add_routes(edit router)
   returns.add_routes(edit router)
-  statements.add_routes(edit router)
-  claims.add_routes(edit router)
   credits.add_routes(edit router)
-  reports.add_routes(edit router)
+
+  // These read all of a supplier's agreements, and most of them add up all of its purchases.
+  router.with(http.Options { cpu: 30s, time_limit: 60s, memory: 1 << 30 }, group => {
+    agreements.add_routes(edit group)
+    statements.add_routes(edit group)
+    claims.add_routes(edit group)
+    reports.add_routes(edit group)
+  })
+
   router.health("/healthz", () => true)
 }
 
