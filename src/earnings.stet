@@ -10,20 +10,43 @@ pub data Contender { agreement: Agreement, counted: Total }
 
 fn Contender.has_tier(self) -> Bool { tiers.reached(@agreement.terms.tiers, @counted) is not none }
 
-// Returns the agreements in the order in which they get their pick of the lines.
-pub fn rank(agreements: [Agreement], purchases: [Purchase]) -> List<Contender> {
-  claim is_permutation(result.map(contender => contender.agreement), agreements)
-  claim every at in 1..result.size { not outranks(result[at].agreement, result[at - 1].agreement) }
-  claim every contender in result {
-    agreements.has(contender.agreement)
-      and contender.counted == purchases.sum(purchase => {
-        if contender.agreement.terms.is_counted(purchase) { purchase.net } else { 0 }
-      })
+// The contenders are in the order in which they get their pick of the lines. For each, `rivals` has
+// the places of those ahead that it clashes with, so that they aren't looked for at every line.
+pub type Ranking { pub readonly contenders: List<Contender>, rivals: List<List<Int>> }
+  claim @rivals.size == @contenders.size
+  claim every at in 0..@rivals.size { lists_rivals(@rivals[at], @contenders, at) }
+
+spec fn lists_rivals(places: [Int], ranked: [Contender], at: Int) -> Bool {
+  0 <= at < ranked.size and (every place in places { 0 <= place < at }) and every ahead in 0..at {
+    places.has(ahead) == ranked[ahead].agreement.clashes_with(ranked[at].agreement)
+  }
+}
+
+pub fn rank(agreements: [Agreement], purchases: [Purchase]) -> Ranking {
+  spec ranked = result.contenders
+  claim is_permutation(ranked.map(contender => contender.agreement), agreements)
+  claim every at in 1..ranked.size { not outranks(ranked[at].agreement, ranked[at - 1].agreement) }
+  claim every contender in ranked {
+    contender.counted == purchases.sum(purchase => {
+      if contender.agreement.terms.is_counted(purchase) { purchase.net } else { 0 }
+    })
   }
 
-  agreements
+  contenders = agreements
     .sorted_by(agreement => (-i128(agreement.terms.priority), agreement.id))
     .map(agreement => Contender { agreement, counted: counted_toward(agreement, purchases) })
+
+  rivals = List.filled_by(contenders.size, at => rivals_ahead(contenders, at))
+  Ranking { contenders, rivals }
+}
+
+fn rivals_ahead(ranked: [Contender], at: Int) -> List<Int> {
+  require 0 <= at < ranked.size
+  claim lists_rivals(result, ranked, at)
+
+  List
+    .filled_by(at, ahead => ahead)
+    .filter(ahead => ranked[ahead].agreement.clashes_with(ranked[at].agreement))
 }
 
 spec fn outranks(one: Agreement, other: Agreement) -> Bool {
@@ -39,42 +62,40 @@ fn counted_toward(agreement: Agreement, purchases: [Purchase]) -> Total {
 pub type Verdict = earns | not_eligible | no_tier | lost_to(Int)
 pub Verdict is Json
 
-// Returns what becomes of one purchase under each of `ranked`.
-pub fn verdicts(ranked: [Contender], purchase: Purchase) -> List<Verdict> {
-  claim result.size == ranked.size
-  claim every at in 0..ranked.size { (result[at] == :earns) == earns(ranked, at, purchase) }
+// Returns what becomes of one purchase under each contender.
+pub fn Ranking.verdicts(self, purchase: Purchase) -> List<Verdict> {
+  claim result.size == @contenders.size
+  claim every at, verdict in result { (verdict == :earns) == earns(@contenders, at, purchase) }
 
   // A line never earns under two agreements that exclude each other.
-  claim every one in 0..ranked.size {
-    every other in 0..ranked.size {
+  claim every one in 0..result.size {
+    every other in 0..result.size {
       if one != other and result[one] == :earns and result[other] == :earns {
-        not ranked[one].agreement.terms.excludes.has(ranked[other].agreement.id)
+        not @contenders[one].agreement.terms.excludes.has(@contenders[other].agreement.id)
       }
     }
   }
 
   var decided = List<Verdict>()
-  for at in 0..ranked.size {
+  for at in 0..@contenders.size {
     invariant decided.size == at
-    invariant every done in 0..at { (decided[done] == :earns) == earns(ranked, done, purchase) }
+    invariant every done in 0..at {
+      (decided[done] == :earns) == earns(@contenders, done, purchase)
+    }
 
-    decided.push(verdict_after(ranked, decided, purchase))
+    decided.push(@next_verdict(decided, purchase))
   }
 
   decided
 }
 
-// Decides the first of `ranked` that has no verdict yet.
-fn verdict_after(ranked: [Contender], decided: [Verdict], purchase: Purchase) -> Verdict {
-  contender = ranked[decided.size]
+// Decides for the first contender that has no verdict yet.
+fn Ranking.next_verdict(self, decided: [Verdict], purchase: Purchase) -> Verdict {
+  contender = @contenders[decided.size]
   if not contender.agreement.terms.is_eligible(purchase) { return :not_eligible }
   if not contender.has_tier() { return :no_tier }
-  for at, verdict in decided {
-    rival = ranked[at].agreement
-    if verdict == :earns and rival.clashes_with(contender.agreement) { return :lost_to(rival.id) }
-  }
-
-  :earns
+  winner = @rivals[decided.size].first_where(ahead => decided[ahead] == :earns) else return :earns
+  :lost_to(@contenders[winner].agreement.id)
 }
 
 spec fn earns(ranked: [Contender], at: Int, purchase: Purchase) -> Bool {
@@ -92,21 +113,21 @@ spec fn earns(ranked: [Contender], at: Int, purchase: Purchase) -> Bool {
 // `earning` is the value of the lines that earn, and `earned` is the rebate on them.
 pub data Standing { agreement: Agreement, counted: Total, earning: Total, earned: Total }
 
-pub fn standings(ranked: [Contender], purchases: [Purchase]) -> List<Standing> {
-  claim result.size == ranked.size
+pub fn Ranking.standings(self, purchases: [Purchase]) -> List<Standing> {
+  claim result.size == @contenders.size
   claim every at, standing in result {
-    standing.agreement == ranked[at].agreement
-      and standing.counted == ranked[at].counted
-      and standing.earning.units == earning_under(ranked, at, purchases)
+    standing.agreement == @contenders[at].agreement
+      and standing.counted == @contenders[at].counted
+      and standing.earning.units == earning_under(@contenders, at, purchases)
       and standing.earned == tiers.rebate(
         standing.agreement.terms.basis, standing.agreement.terms.tiers, standing.counted,
         standing.earning,
       )
   }
 
-  earning = earning_totals(ranked, purchases)
-  List.filled_by(ranked.size, at => {
-    Contender { agreement, counted } = ranked[at]
+  earning = @earning_totals(purchases)
+  List.filled_by(@contenders.size, at => {
+    Contender { agreement, counted } = @contenders[at]
     earned = tiers.rebate(agreement.terms.basis, agreement.terms.tiers, counted, earning[at])
     Standing { agreement, counted, earning: earning[at], earned }
   })
@@ -116,18 +137,18 @@ spec fn earning_under(ranked: [Contender], at: Int, purchases: [Purchase]) -> In
   purchases.sum(purchase => if earns(ranked, at, purchase) { purchase.net.units } else { 0 })
 }
 
-fn earning_totals(ranked: [Contender], purchases: [Purchase]) -> List<Total> {
-  claim result.size == ranked.size
-  claim every at, total in result { total.units == earning_under(ranked, at, purchases) }
+fn Ranking.earning_totals(self, purchases: [Purchase]) -> List<Total> {
+  claim result.size == @contenders.size
+  claim every at, total in result { total.units == earning_under(@contenders, at, purchases) }
 
-  var totals: List<Total> = List.filled(ranked.size, 0)
+  var totals: List<Total> = List.filled(@contenders.size, 0)
   for done, purchase in purchases {
-    invariant totals.size == ranked.size
+    invariant totals.size == @contenders.size
     invariant every at, total in totals {
-      total.units == earning_under(ranked, at, purchases[..done])
+      total.units == earning_under(@contenders, at, purchases[..done])
     }
 
-    for at, verdict in verdicts(ranked, purchase) {
+    for at, verdict in @verdicts(purchase) {
       if verdict == :earns { totals[at] += purchase.net }
     }
   }

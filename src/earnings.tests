@@ -27,7 +27,8 @@ fn pumps_and_valves(pumps: Total, valves: Total) -> List<Purchase> {
 
 // Each agreement's id, and what it has earned, in order of rank.
 fn earned(agreements: [Agreement], purchases: [Purchase]) -> Text {
-  standings(rank(agreements, purchases), purchases)
+  rank(agreements, purchases)
+    .standings(purchases)
     .map(standing => "{standing.agreement.id}: {standing.earned}")
     .join(", ")
 }
@@ -40,15 +41,15 @@ test "a line goes to the higher priority, and still counts toward the other's th
   purchases = pumps_and_valves(2000, 100)
   agreements = [annual(1), pump_promotion(2)]
   expect earned(agreements, purchases) == "2: 100.00, 1: 2.00"
-  expect verdicts(rank(agreements, purchases), purchases[0]) == [:earns, :lost_to(2)]
-  expect verdicts(rank(agreements, purchases), purchases[1]) == [:not_eligible, :earns]
+  expect rank(agreements, purchases).verdicts(purchases[0]) == [:earns, :lost_to(2)]
+  expect rank(agreements, purchases).verdicts(purchases[1]) == [:not_eligible, :earns]
 }
 
 test "an agreement that has reached no tier takes no lines" {
   purchases = pumps_and_valves(1900, 100)
   agreements = [annual(1), pump_promotion(2)]
   expect earned(agreements, purchases) == "2: 0.00, 1: 40.00"
-  expect verdicts(rank(agreements, purchases), purchases[0]) == [:no_tier, :earns]
+  expect rank(agreements, purchases).verdicts(purchases[0]) == [:no_tier, :earns]
 }
 
 test "on a tie the first agreement wins, whichever of them names the other" {

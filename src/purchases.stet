@@ -4,7 +4,7 @@ import time { Date }
 import server/db { Tx }
 import ./access
 import ./agreements
-import ./earnings { Contender, Standing }
+import ./earnings { Ranking, Standing }
 import ./terms { Agreement, Purchase }
 
 pub data Line { invoice_id: Int, line: Int, purchase: Purchase }
@@ -43,7 +43,7 @@ fn totals(edit tx: Tx, supplier: Int, agreed: [Agreement], through: Date?) -> Li
     """)
 }
 
-pub fn contenders(edit tx: Tx, supplier: Int, through: Date?) -> List<Contender> {
+pub fn ranking(edit tx: Tx, supplier: Int, through: Date?) -> Ranking {
   agreed = agreements.all_with(edit tx, supplier)
   earnings.rank(agreed, totals(edit tx, supplier, agreed, through))
 }
@@ -52,6 +52,5 @@ pub fn contenders(edit tx: Tx, supplier: Int, through: Date?) -> List<Contender>
 pub fn standings(edit tx: Tx, supplier: Int, through: Date?) -> List<Standing> {
   agreed = agreements.all_with(edit tx, supplier)
   bought = totals(edit tx, supplier, agreed, through)
-  earnings.standings(earnings.rank(agreed, bought), bought)
-    .sorted_by(standing => standing.agreement.id)
+  earnings.rank(agreed, bought).standings(bought).sorted_by(standing => standing.agreement.id)
 }

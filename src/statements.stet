@@ -94,9 +94,9 @@ fn list_lines(
   cutoff: Cutoff,
   paging: owned.Wanted<5000>,
 ) -> Page<DecidedLine> {
-  ranked = purchases.contenders(edit tx, supplier, cutoff.through)
-  at = error.found(ranked.find_where(contender => contender.agreement.id == id))
-  agreed = ranked[at].agreement.terms
+  ranking = purchases.ranking(edit tx, supplier, cutoff.through)
+  at = error.found(ranking.contenders.find_where(contender => contender.agreement.id == id))
+  agreed = ranking.contenders[at].agreement.terms
   rows = purchases.lines(supplier, cutoff.through)
     .where("date between {agreed.starts_on} and {agreed.ends_on}")
 
@@ -106,7 +106,7 @@ fn list_lines(
     line: line.line,
     purchase: format.Flat(line.purchase),
     counts: agreed.is_counted(line.purchase),
-    verdict: earnings.verdicts(ranked, line.purchase)[at],
+    verdict: ranking.verdicts(line.purchase)[at],
   })
 
   Page { items, next: page.next }
