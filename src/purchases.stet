@@ -32,14 +32,16 @@ fn totals(edit tx: Tx, supplier: Int, agreed: [Agreement], through: Date?) -> Li
   named = agreed.flat_map(agreement => agreement.terms.named_goods())
   skus = Set.of(named.flat_map(goods => goods.skus.keys()))
   categories = Set.of(named.flat_map(goods => goods.categories.keys()))
+
+  // Postgres hashes these subqueries, whereas `= any` may search the whole array for every line.
   tx.all<Purchase>("""
     select min(date) as date, min(sku) as sku, min(category) as category, sum(net) as net
     from {lines(supplier, through)}
     group by
       width_bucket(date, {starts}::date[]),
       width_bucket(date - 1, {ends}::date[]),
-      case when sku = any({skus}::text[]) then sku end,
-      case when category = any({categories}::text[]) then category end
+      case when sku in (select unnest({skus}::text[])) then sku end,
+      case when category in (select unnest({categories}::text[])) then category end
     """)
 }
 
