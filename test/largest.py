@@ -1,0 +1,125 @@
+#!/usr/bin/env python3
+"""Sends the largest documents and the most agreements through two copies of the built server."""
+import json, os, subprocess, sys, time, urllib.error, urllib.request
+from concurrent.futures import ThreadPoolExecutor
+from decimal import Decimal
+
+ADMIN = "the-admin-token-of-this-script"
+PORTS = [int(os.environ["PORT"]), int(os.environ["PORT"]) + 1]
+LINES, AGREEMENTS, CODES, TIERS = 5000, 200, 500, 20
+INVOICES = int(os.environ.get("INVOICES", 4))
+
+
+def call(token, method, path, body=None, status=200, port=PORTS[0]):
+    request = urllib.request.Request(
+        f"http://127.0.0.1:{port}{path}",
+        method=method,
+        data=None if body is None else json.dumps(body).encode(),
+        headers={"authorization": f"Bearer {token}", "content-type": "application/json"},
+    )
+    began = time.monotonic()
+    try:
+        reply = urllib.request.urlopen(request, timeout=120)
+    except urllib.error.HTTPError as refusal:
+        reply = refusal
+    text = reply.read()
+    if (took := time.monotonic() - began) > 0.5:
+        print(f"{took:.1f} s: {method} {path}", flush=True)
+    assert reply.status == status, (method, path, reply.status, text[:300])
+    return json.loads(text, parse_float=Decimal) if text else None
+
+
+def add(token, path, body):
+    return call(token, "POST", path, body, 201)["id"]
+
+
+def hire(role):
+    account = add(ADMIN, "/accounts", {"name": role, "role": role})
+    return call(ADMIN, "POST", f"/accounts/{account}/token", status=201)["token"]
+
+
+def wait_until_up(port):
+    for _ in range(300):
+        try:
+            return urllib.request.urlopen(f"http://127.0.0.1:{port}/healthz", timeout=5).close()
+        except OSError:
+            time.sleep(0.1)
+    sys.exit("the server didn't start")
+
+
+def code(kind, number):
+    return f"{kind}{number}".rjust(64, "X")
+
+
+def largest_terms(excludes):
+    """2% on every line, as each line has a product or a category that's wanted."""
+    def goods(first):
+        numbers = range(first, first + CODES)
+        return {"skus": [code("S", n) for n in numbers], "categories": [code("C", n) for n in numbers]}
+
+    scope = {"only": goods(0), "except": goods(10**6)}
+    return {
+        "name": "n" * 200, "starts_on": "2025-01-01", "ends_on": "9999-12-31", "basis": "everything",
+        "tiers": [{"threshold": n, "percent": 2} for n in range(TIERS)],
+        "counts": scope, "earns": scope, "excludes": excludes,
+    }
+
+
+def run():
+    buyer, clerk, manager = hire("buyer"), hire("clerk"), hire("manager")
+    acme = f"/suppliers/{add(buyer, '/suppliers', {'code': 'acme', 'name': 'Acme'})}"
+
+    # The first half all pay, and each of the rest loses every line to the last of those.
+    ids = []
+    for n in range(AGREEMENTS):
+        ids.append(add(buyer, f"{acme}/agreements", largest_terms(ids[AGREEMENTS // 2 - 1:])))
+    call(buyer, "POST", f"{acme}/agreements", largest_terms([]), 409)
+    call(buyer, "PUT", f"{acme}/agreements/{ids[0]}", largest_terms([]), 204)
+    call(buyer, "GET", f"{acme}/agreements")
+
+    # No two lines have the same product and category, so the database can't add any together.
+    for n in range(INVOICES):
+        lines = [
+            {"sku": code("S", at % CODES), "category": code("C", at // CODES), "amount": 100}
+            for at in range(n * LINES, (n + 1) * LINES)
+        ]
+        invoice = add(clerk, f"{acme}/invoices", {"number": f"{n}", "date": "2025-02-01", "lines": lines})
+    assert len(call(clerk, "GET", f"{acme}/invoices/{invoice}")["lines"]) == LINES
+
+    lines = [{"line": at + 1, "amount": 50} for at in range(LINES)]
+    returned = add(clerk, f"{acme}/invoices/{invoice}/returns", {"number": "r", "date": "2025-06-01", "lines": lines})
+    lines = [{"agreement_id": ids[0], "amount": 1}] * LINES
+    credit = add(clerk, f"{acme}/credits", {"number": "c", "date": "2025-06-01", "lines": lines})
+
+    earned = (INVOICES * 100 - 50) * LINES * 2 // 100
+    in_all = earned * AGREEMENTS // 2
+    with ThreadPoolExecutor() as pool:
+        prepared = pool.map(
+            lambda port: call(buyer, "POST", f"{acme}/claims", {"quarter": "2025-Q1"}, port=port), PORTS
+        )
+    assert sorted(each["total"] for each in prepared) == [0, in_all]
+
+    statement = call(clerk, "GET", f"{acme}/agreements/{ids[0]}/statement")
+    assert statement["claims"][0]["outstanding"] == earned - LINES
+    decided = call(clerk, "GET", f"{acme}/agreements/{ids[-1]}/lines")["items"]
+    assert [line["verdict"] for line in decided] == [{"lost_to": ids[AGREEMENTS // 2 - 1]}] * LINES
+    assert call(manager, "GET", "/reports/unpaid")["items"][0]["unpaid"] == in_all - LINES
+    assert len(call(manager, "GET", "/reports/tiers")["items"][0]["agreements"]) == AGREEMENTS
+
+    for path in [f"credits/{credit}", f"returns/{returned}", f"invoices/{invoice}"]:
+        call(clerk, "DELETE", f"{acme}/{path}", status=204)
+    call(buyer, "DELETE", f"{acme}/agreements/{ids[-1]}", status=204)
+
+
+servers = [
+    subprocess.Popen([os.environ["PROGRAM"]], env={**os.environ, "PORT": str(port), "ADMIN_TOKEN": ADMIN})
+    for port in PORTS
+]
+try:
+    for port in PORTS:
+        wait_until_up(port)
+    run()
+finally:
+    for server in servers:
+        server.terminate()
+        server.wait()
