@@ -24,3 +24,32 @@ SPEC.md is silent on these, and each changes what is claimed. The program does w
 6. Every cent that a supplier credits is matched once, and what is still unpaid is shown as unpaid.
 7. Only buyers enter agreements, only clerks enter invoices, returns and credits, and only managers
    see the reports.
+
+## Other rules
+- There's one currency. A line's amount is what counts, so clerks enter it net of discounts and tax.
+  It can't be negative. Thresholds are amounts of money, and not quantities.
+- An agreement is one period, of any length, with both its first and last days. Next year's deal is
+  another agreement. A purchase belongs to its invoice's date.
+- A rebate is rounded once for each agreement, with half a cent going up. A rate is over 0% and at
+  most 100%, to three places. Thresholds have to rise, but rates needn't.
+- Two agreements exclude each other if either one names the other.
+- Codes and document numbers are kept in capitals, with no space at their ends. A supplier's invoice
+  and credit numbers can't repeat, and nor can the return numbers of one invoice.
+- Days are in UTC. A document can't be dated after tomorrow, or a return before its invoice.
+- Quarters are calendar quarters. A buyer prepares one for all of a supplier's agreements at once,
+  after it has ended. That covers purchases up to its last day, less all of their returns that have
+  been entered, even later ones. An agreement with nothing to claim or give back gets no claim.
+- The latest quarter can be prepared again, to claim what has changed. An earlier one can't.
+- Statements and reports cover all that has been entered, including the open quarter.
+- Correcting an agreement, or deleting a document, changes what's earned, and the next claim makes
+  up the difference. An invoice that has returns can't be deleted. Nor can an agreement that has
+  claims or credits, or that another one names in `excludes`.
+- Each line of a credit names an agreement. Negative claims cancel that agreement's oldest claims,
+  and its credits pay the oldest that are left. A credit may come before its claim, or exceed it.
+- A credit's line is negative when the supplier takes money back, which can't be more than it gave.
+- The unpaid report leaves out settled agreements, and doesn't set one's overpayment against
+  another's debt. The tiers report leaves out agreements that have ended.
+- Roles aren't ranks, and an account's role never changes. An admin only manages accounts.
+- Limits: 1 MiB for a request and 5,000 lines for a document. An invoice's line is under a trillion,
+  and a supplier's invoices, or an agreement's credits, add up to under ten trillion. A supplier has
+  up to 200 agreements, each with up to 20 tiers and 500 codes in a list.
