@@ -18,7 +18,7 @@ pub type Ranking { pub readonly contenders: List<Contender>, rivals: List<List<I
 
 spec fn lists_rivals(places: [Int], ranked: [Contender], at: Int) -> Bool {
   0 <= at < ranked.size and (every place in places { 0 <= place < at }) and every ahead in 0..at {
-    places.has(ahead) == ranked[ahead].agreement.clashes_with(ranked[at].agreement)
+    places.has(ahead) == are_exclusive(ranked[ahead], ranked[at])
   }
 }
 
@@ -103,11 +103,15 @@ spec fn earns(ranked: [Contender], at: Int, purchase: Purchase) -> Bool {
 
   0 <= at < ranked.size
     and ranked[at].agreement.terms.is_eligible(purchase)
-    and ranked[at].has_tier()
+    and ranked[at].agreement.terms.tiers.any(tier => tier.threshold <= ranked[at].counted)
     and every ahead in 0..at {
-      not (earns(ranked, ahead, purchase)
-        and ranked[ahead].agreement.clashes_with(ranked[at].agreement))
+      not (earns(ranked, ahead, purchase) and are_exclusive(ranked[ahead], ranked[at]))
     }
+}
+
+spec fn are_exclusive(one: Contender, other: Contender) -> Bool {
+  one.agreement.terms.excludes.has(other.agreement.id)
+    or other.agreement.terms.excludes.has(one.agreement.id)
 }
 
 // `earning` is the value of the lines that earn, and `earned` is the rebate on them.
