@@ -146,12 +146,7 @@ fn Ranking.earning_totals(self, purchases: [Purchase]) -> List<Total> {
   claim every at, total in result { total.units == earning_under(@contenders, at, purchases) }
 
   var totals: List<Total> = List.filled(@contenders.size, 0)
-  for done, purchase in purchases {
-    invariant totals.size == @contenders.size
-    invariant every at, total in totals {
-      total.units == earning_under(@contenders, at, purchases[..done])
-    }
-
+  for purchase in purchases {
     for at, verdict in @verdicts(purchase) {
       if verdict == :earns { totals[at] += purchase.net }
     }

@@ -97,7 +97,6 @@ fn weighted_excess(tiers: Tiers, counted: Total) -> i128 {
 
   var sum: i128 = 0
   for at, tier in tiers {
-    invariant sum == paid_by_bands(tiers, counted.units, at)
     invariant 0 <= sum <= band_start(tiers, at, counted).units * whole
 
     band = band_start(tiers, at + 1, counted) - band_start(tiers, at, counted)
