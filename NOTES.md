@@ -49,7 +49,8 @@ SPEC.md is silent on these, and each changes what is claimed. The program does w
 - A credit's line is negative when the supplier takes money back, which can't be more than it gave.
 - The unpaid report leaves out settled agreements, and doesn't set one's overpayment against
   another's debt. The tiers report leaves out agreements that have ended.
-- Roles aren't ranks, and an account's role never changes. An admin only manages accounts.
+- Roles aren't ranks, and an account's role never changes. An admin manages accounts, and like
+  every other role can read a supplier's records, but can't change them or see the reports.
 - Limits: 1 MiB for a request and 5,000 lines for a document. An invoice's line is under a trillion,
   and a supplier's invoices, or an agreement's credits, add up to under ten trillion. A supplier has
   up to 200 agreements, each with up to 20 tiers and 500 codes in a list.

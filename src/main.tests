@@ -22,6 +22,37 @@ test "only an admin hands out tokens, and a replaced or revoked one stops workin
   })
 }
 
+test "every role can read a supplier's records, and so can an admin" {
+  with_server(() => {
+    acme = Office.open()
+    id = acme.agree(agreement())
+    bought = acme.buy("a", "2026-02-01", [("pumps", 1500)])
+    returned = acme.send_back(bought, "r", "2026-04-01", [(1, 100)])
+    credited = acme.receive("c", [(id, 10)])
+    _ = acme.prepare("2026-Q1")
+    records: List<Text> = [
+      "/agreements",
+      "/agreements/{id}",
+      "/agreements/{id}/statement",
+      "/agreements/{id}/lines",
+      "/invoices",
+      "/invoices/{bought}",
+      "/invoices/{bought}/returns",
+      "/returns/{returned}",
+      "/credits",
+      "/credits/{credited}",
+      "/claims",
+    ]
+
+    for record in records {
+      for reader in [acme.buyer, acme.clerk, admin()] {
+        shown = reader.get(acme.path(record))
+        expect shown.status() == 200 and shown.body == acme.get(record).body
+      }
+    }
+  })
+}
+
 // Sends each kind of document, for the tests below to copy and vary.
 fn set_up_office(name: Str) -> Customer {
   (buyer, clerk) = (hire("{name} buyer", "buyer"), hire("{name} clerk", "clerk"))
@@ -43,6 +74,7 @@ fn set_up_office(name: Str) -> Customer {
     refused: [
       (buyer, "GET /reports/*"),
       (clerk, "GET /reports/*"),
+      (admin(), "GET /reports/*"),
       (
         buyer,
         "POST PUT DELETE /suppliers/:supplier/* except /suppliers/:supplier/agreements/* /suppliers/:supplier/claims",
