@@ -40,7 +40,8 @@ data Terms is Json {
   excludes: List<Int>,
 }
 
-data Deal { id: Int, terms: Terms, claimed: Int = 0 }
+data Claim { quarter: Int, cents: Int }
+data Deal { id: Int, terms: Terms, claims: List<Claim> = [] }
 data Item is Json { sku: Text, category: Text, amount: Money }
 data Invoice { id: Int, day: Text, items: List<Item> }
 data Returned is Json { line: Int, amount: Money }
@@ -56,6 +57,7 @@ data Model {
   returns: List<Return> = [],
   credits: List<Credit> = [],
   documents: Int = 0,
+  last_prepared: Int = 0,
 }
 
 // ## The rules
@@ -128,6 +130,8 @@ fn Model.earned(self, deal: Deal, lines: [Line]) -> Int {
   }
 }
 
+fn Deal.claimed(self) -> Int { @claims.sum(one => one.cents) }
+
 fn Model.credited(self, deal: Int) -> Int {
   parts = @credits.flat_map(credit => credit.parts)
   parts.filter(part => part.agreement_id == deal).sum(part => part.amount.units)
@@ -182,6 +186,27 @@ fn Model.agree(edit self, edit rng: Rng) {
   @deals.push(Deal { id: @acme.agree(json.encode(terms)), terms })
 }
 
+fn Model.correct(edit self, edit rng: Rng) {
+  at = rng.below(@deals.size)
+  id = @deals[at].id
+  terms = random_terms(edit rng, @deals.filter(other => other.id != id))
+  expect @acme.buyer.put(@acme.path("/agreements/{id}"), json.encode(terms)).status() == 204
+  @deals[at].terms = terms
+}
+
+fn Model.delete_agreement(edit self, edit rng: Rng) {
+  if @deals.size == 1 { return }
+  at = rng.below(@deals.size)
+  id = @deals[at].id
+  is_in_use = not @deals[at].claims.is_empty()
+    or @credits.any(credit => credit.parts.any(part => part.agreement_id == id))
+    or @deals.any(other => other.terms.excludes.has(id))
+
+  status = @acme.buyer.delete(@acme.path("/agreements/{id}")).status()
+  expect status == if is_in_use { 409 } else { 204 }
+  if not is_in_use { _ = @deals.remove(at) }
+}
+
 fn Model.buy(edit self, edit rng: Rng) {
   day = pick(edit rng, days)
   items = List.filled_by(1 + rng.below(4), _ => Item {
@@ -192,6 +217,14 @@ fn Model.buy(edit self, edit rng: Rng) {
 
   body = @document(day, json.encode(items))
   @invoices.push(Invoice { id: added_id(@acme.enter("/invoices", body)), day, items })
+}
+
+fn Model.delete_invoice(edit self, edit rng: Rng) {
+  id = rng.choice(@invoices)?.id else return
+  is_in_use = @returns.any(one => one.invoice == id)
+  expect @acme.clerk.delete(@acme.path("/invoices/{id}")).status()
+    == if is_in_use { 409 } else { 204 }
+  if not is_in_use { @invoices.retain(invoice => invoice.id != id) }
 }
 
 // The model doesn't keep a return's date, which may be in any later period or quarter.
@@ -209,29 +242,75 @@ fn Model.send_back(edit self, edit rng: Rng) {
   @returns.push(Return { id, invoice: invoice.id, parts })
 }
 
+fn Model.delete_return(edit self, edit rng: Rng) {
+  id = rng.choice(@returns)?.id else return
+  expect @acme.clerk.delete(@acme.path("/returns/{id}")).status() == 204
+  @returns.retain(one => one.id != id)
+}
+
+fn Model.has_taken_back_too_much(self) -> Bool { @deals.any(deal => @credited(deal.id) < 0) }
+
 fn Model.receive(edit self, edit rng: Rng) {
-  parts = List.filled_by(1 + rng.below(2), _ => Credited {
-    agreement_id: pick(edit rng, @deals).id,
-    amount: Money.units(1 + rng.below(500)),
+  lines = @lines()
+  parts = List.filled_by(1 + rng.below(2), _ => {
+    deal = pick(edit rng, @deals)
+    (credited, some_cents) = (@credited(deal.id), 1 + rng.below(500))
+    choices = [some_cents, some_cents, -some_cents, -credited, @earned(deal, lines) - credited]
+    cents = pick(edit rng, choices.filter(choice => choice != 0))
+    Credited { agreement_id: deal.id, amount: Money.units(cents) }
   })
 
   body = @document(pick(edit rng, days), json.encode(parts))
-  @credits.push(Credit { id: added_id(@acme.enter("/credits", body)), parts })
+  reply = @acme.enter("/credits", body)
+  if Model { ..self, credits: @credits + [Credit { id: 0, parts }] }.has_taken_back_too_much() {
+    expect reply.status() == 409
+  } else {
+    @credits.push(Credit { id: added_id(reply), parts })
+  }
+}
+
+fn Model.delete_credit(edit self, edit rng: Rng) {
+  id = rng.choice(@credits)?.id else return
+  credits = @credits.filter(credit => credit.id != id)
+  is_needed = Model { ..self, credits }.has_taken_back_too_much()
+  expect @acme.clerk.delete(@acme.path("/credits/{id}")).status()
+    == if is_needed { 409 } else { 204 }
+  if not is_needed { @credits = credits }
 }
 
 fn Model.prepare(edit self, quarter: Int) {
-  lines = @lines(quarter_ends[quarter])
-  var expected = List<Text>()
-  for at in 0..@deals.size {
-    amount = @earned(@deals[at], lines) - @deals[at].claimed
-    if amount != 0 { expected.push("{@deals[at].id}: {Money.units(amount)}") }
-    @deals[at].claimed += amount
+  reply = @acme.prepare("2026-Q{quarter}")
+  if quarter < @last_prepared {
+    expect reply.text_at("code") == "quarter_passed"
+    return
   }
 
-  reply = @acme.prepare("2026-Q{quarter + 1}")
+  @last_prepared = quarter
+  lines = @lines(quarter_ends[quarter - 1])
+  var expected = List<Text>()
+  for at in 0..@deals.size {
+    cents = @earned(@deals[at], lines) - @deals[at].claimed()
+    if cents == 0 { continue }
+    expected.push("{@deals[at].id}: {Money.units(cents)}")
+    @deals[at].claims.push(Claim { quarter, cents })
+  }
+
   expect expected == List.filled_by(reply.int_at("claims.size"), at => {
     "{reply.int_at("claims.{at}.agreement_id")}: {reply.json_at("claims.{at}.amount")}"
   })
+}
+
+fn Model.amend(edit self, edit rng: Rng) {
+  match rng.below(8) {
+    0 => @correct(edit rng)
+    1 => @delete_agreement(edit rng)
+    2 => @buy(edit rng)
+    3 => @delete_invoice(edit rng)
+    4 => @send_back(edit rng)
+    5 => @delete_return(edit rng)
+    6 => @receive(edit rng)
+    else => @delete_credit(edit rng)
+  }
 }
 
 // ## What the server has to show
@@ -243,7 +322,7 @@ fn Model.compare(self) {
     (earned, credited) = (@earned(deal, lines), @credited(deal.id))
     shown = @acme.get("/agreements/{deal.id}/statement")
     expect ["counted", "earned", "claimed", "credited"].map(name => shown.json_at(name))
-      == [deal.terms.counted(lines), earned, deal.claimed, credited].map(
+      == [deal.terms.counted(lines), earned, deal.claimed(), credited].map(
         cents => "{Money.units(cents)}"
       )
     unpaid += max(earned - credited, 0)
@@ -266,13 +345,18 @@ test "a year of agreements, purchases, returns, claims and credits agrees with a
     acme = Office.open()
     var models = [Model { acme }, Model { acme: acme.with_supplier("Bolt") }]
     for edit model in models { model.agree(edit rng) }
-    for quarter in 0..4 {
+    for quarter in 1..=4 {
       for edit model in models {
         model.agree(edit rng)
         for _ in 0..5 { model.buy(edit rng) }
         for _ in 0..2 { model.send_back(edit rng) }
         model.receive(edit rng)
         model.prepare(quarter)
+        model.compare()
+
+        // The quarter is prepared again after some changes, or else an earlier one is refused.
+        for _ in 0..6 { model.amend(edit rng) }
+        model.prepare(if rng.below(4) == 0 { max(quarter - 1, 1) } else { quarter })
         model.compare()
       }
     }
