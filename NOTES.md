@@ -46,6 +46,9 @@ SPEC.md is silent on these, and each changes what is claimed. The program does w
   claims or credits, or that another one names in `excludes`.
 - Each line of a credit names an agreement. Negative claims cancel that agreement's oldest claims,
   and its credits pay the oldest that are left. A credit may come before its claim, or exceed it.
+- An agreement is settled when what it has earned, claimed and been credited are all the same.
+- A line's verdict is the first that applies of `not_eligible`, `no_tier` and `lost_to`. If it earns
+  under several agreements that exclude this one, `lost_to` names the one that comes first.
 - A credit's line is negative when the supplier takes money back, which can't be more than it gave.
 - The unpaid report leaves out settled agreements, and doesn't set one's overpayment against
   another's debt. The tiers report leaves out agreements that have ended.

@@ -4,13 +4,15 @@
 import json { Json }
 import keys
 import random { Rng }
-import server/scenarios
+import server/scenarios { Reply }
 import ./money { Money }
 import ./office { Office, added_id, with_server }
 
 with scenarios, Keys, keys.KeyChecks = office.fake_keys()
 
-// Few enough that purchases often fall on the edge of a period or a quarter. The last is today.
+const today: Str = "2027-03-01"
+
+// Few enough that purchases often fall on the edge of a period or a quarter.
 const days: List<Text> = [
   "2025-12-31", "2026-01-01", "2026-02-14", "2026-03-31", "2026-04-01", "2026-06-30", "2026-07-01",
   "2026-12-31", "2027-02-28", "2027-03-01",
@@ -40,7 +42,16 @@ data Terms is Json {
   excludes: List<Int>,
 }
 
-data Claim { quarter: Int, cents: Int }
+data Claim is Json {
+  agreement_id: Int,
+  quarter: Text,
+  counted: Money,
+  earning: Money,
+  earned: Money,
+  claimed_before: Money,
+  amount: Money,
+}
+
 data Deal { id: Int, terms: Terms, claims: List<Claim> = [] }
 data Item is Json { sku: Text, category: Text, amount: Money }
 data Invoice { id: Int, day: Text, items: List<Item> }
@@ -97,22 +108,31 @@ fn Terms.counted(self, lines: [Line]) -> Int {
   lines.filter(line => @takes(@counts, line)).sum(line => line.cents)
 }
 
-fn Model.earns(self, deal: Deal, line: Line, lines: [Line]) -> Bool {
+type Verdict = earns | not_eligible | no_tier | lost_to(Int)
+Verdict is Json
+
+fn Deal.place(self) -> (Int, Int) { (-@terms.priority, @id) }
+
+fn Model.verdict(self, deal: Deal, line: Line, lines: [Line]) -> Verdict {
   terms = deal.terms
-  if not terms.takes(terms.earns, line) { return false }
-  if terms.counted(lines) < terms.tiers[0].threshold.units { return false }
-  for rival in @deals {
-    is_ahead = (rival.terms.priority, -rival.id) > (terms.priority, -deal.id)
+  if not terms.takes(terms.earns, line) { return :not_eligible }
+  if terms.counted(lines) < terms.tiers[0].threshold.units { return :no_tier }
+  for rival in @deals
+      .filter(other => other.place() < deal.place())
+      .sorted_by(other => other.place()) {
     clashes = rival.terms.excludes.has(deal.id) or terms.excludes.has(rival.id)
-    if is_ahead and clashes and @earns(rival, line, lines) { return false }
+    if clashes and @verdict(rival, line, lines) == :earns { return :lost_to(rival.id) }
   }
 
-  true
+  :earns
+}
+
+fn Model.earning(self, deal: Deal, lines: [Line]) -> Int {
+  lines.filter(line => @verdict(deal, line, lines) == :earns).sum(line => line.cents)
 }
 
 fn Model.earned(self, deal: Deal, lines: [Line]) -> Int {
-  counted = deal.terms.counted(lines)
-  earning = lines.filter(line => @earns(deal, line, lines)).sum(line => line.cents)
+  (counted, earning) = (deal.terms.counted(lines), @earning(deal, lines))
 
   // Each tier that's reached adds the step in its rate, on everything or on what's over it. A rate
   // is in thousandths of a percent.
@@ -130,7 +150,7 @@ fn Model.earned(self, deal: Deal, lines: [Line]) -> Int {
   }
 }
 
-fn Deal.claimed(self) -> Int { @claims.sum(one => one.cents) }
+fn Deal.claimed(self) -> Money { @claims.sum(one => one.amount) }
 
 fn Model.credited(self, deal: Int) -> Int {
   parts = @credits.flat_map(credit => credit.parts)
@@ -287,17 +307,27 @@ fn Model.prepare(edit self, quarter: Int) {
 
   @last_prepared = quarter
   lines = @lines(quarter_ends[quarter - 1])
-  var expected = List<Text>()
+  var expected = List<Claim>()
   for at in 0..@deals.size {
-    cents = @earned(@deals[at], lines) - @deals[at].claimed()
-    if cents == 0 { continue }
-    expected.push("{@deals[at].id}: {Money.units(cents)}")
-    @deals[at].claims.push(Claim { quarter, cents })
+    deal = @deals[at]
+    earned = Money.units(@earned(deal, lines))
+    if earned == deal.claimed() { continue }
+    due = Claim {
+      agreement_id: deal.id,
+      quarter: "2026-Q{quarter}",
+      counted: Money.units(deal.terms.counted(lines)),
+      earning: Money.units(@earning(deal, lines)),
+      earned,
+      claimed_before: deal.claimed(),
+      amount: earned - deal.claimed(),
+    }
+
+    expected.push(due)
+    @deals[at].claims.push(due)
   }
 
-  expect expected == List.filled_by(reply.int_at("claims.size"), at => {
-    "{reply.int_at("claims.{at}.agreement_id")}: {reply.json_at("claims.{at}.amount")}"
-  })
+  expect shown<List<Claim>>(reply, "claims") == expected
+  expect shown<Money>(reply, "total") == expected.sum(due => due.amount)
 }
 
 fn Model.amend(edit self, edit rng: Rng) {
@@ -315,27 +345,131 @@ fn Model.amend(edit self, edit rng: Rng) {
 
 // ## What the server has to show
 
-fn Model.compare(self) {
-  lines = @lines()
-  var unpaid = 0
-  for deal in @deals {
-    (earned, credited) = (@earned(deal, lines), @credited(deal.id))
-    shown = @acme.get("/agreements/{deal.id}/statement")
-    expect ["counted", "earned", "claimed", "credited"].map(name => shown.json_at(name))
-      == [deal.terms.counted(lines), earned, deal.claimed(), credited].map(
-        cents => "{Money.units(cents)}"
-      )
-    unpaid += max(earned - credited, 0)
+// A record only reads the fields that it has, so one reply can be read as several.
+fn shown<T: Json + Owned>(reply: Reply, path: Str) -> T { json.decode<T>(reply.json_at(path)) }
 
-    listed = @acme.get("/agreements/{deal.id}/lines")
-    expect List.filled_by(
-      listed.int_at("items.size"),
-      at => listed.json_at("items.{at}.verdict") == `"earns"`,
-    ) == lines.filter(line => deal.terms.covers(line)).map(line => @earns(deal, line, lines))
+data NextTier is Json { threshold: Money, percent: Percent, distance: Money }
+data Progress is Json { counted: Money, tier: Tier?, next_tier: NextTier? }
+
+fn Terms.progress(self, lines: [Line]) -> Progress {
+  var progress = Progress { counted: Money.units(@counted(lines)), tier: none, next_tier: none }
+  for tier in @tiers {
+    distance = tier.threshold - progress.counted
+    if distance > 0 {
+      progress.next_tier = NextTier { threshold: tier.threshold, percent: tier.percent, distance }
+      break
+    }
+
+    progress.tier = tier
   }
 
-  report = @acme.manager.get("/reports/unpaid")
-  expect report.json_at("items.{@acme.supplier - 1}.unpaid") == "{Money.units(unpaid)}"
+  progress
+}
+
+data Balance is Json {
+  earned: Money,
+  claimed: Money,
+  credited: Money,
+  unclaimed: Money,
+  unpaid: Money,
+  overpaid: Money,
+}
+
+fn Model.balance(self, deal: Deal) -> Balance {
+  (earned, credited) = (Money.units(@earned(deal, @lines())), Money.units(@credited(deal.id)))
+  Balance {
+    earned,
+    claimed: deal.claimed(),
+    credited,
+    unclaimed: earned - deal.claimed(),
+    unpaid: if earned > credited { earned - credited } else { 0 },
+    overpaid: if earned < credited { credited - earned } else { 0 },
+  }
+}
+
+data Settlement is Json { withdrawn: Money = 0, credited: Money = 0, outstanding: Money }
+
+// Returns each claim's settlement, and the credit that's left over.
+fn Deal.settle(self, credited: Money) -> (List<Settlement>, Money) {
+  var settlements = @claims.map(one => Settlement { outstanding: max(one.amount, 0) })
+  for negative in @claims.filter(one => one.amount < 0) {
+    var left = -negative.amount
+    for edit oldest in settlements {
+      part = min(left, oldest.outstanding)
+      oldest.withdrawn += part
+      oldest.outstanding -= part
+      left -= part
+    }
+  }
+
+  var left = credited
+  for edit oldest in settlements {
+    oldest.credited = min(left, oldest.outstanding)
+    oldest.outstanding -= oldest.credited
+    left -= oldest.credited
+  }
+
+  (settlements, left)
+}
+
+fn Model.compare_statement(self, deal: Deal) {
+  (reply, balance) = (@acme.get("/agreements/{deal.id}/statement"), @balance(deal))
+  expect json.decode<Progress>(reply.body) == deal.terms.progress(@lines())
+  expect shown<Money>(reply, "earning").units == @earning(deal, @lines())
+  expect json.decode<Balance>(reply.body) == balance
+  expect shown<List<Claim>>(reply, "claims") == deal.claims
+  expect (shown<List<Settlement>>(reply, "claims"), shown<Money>(reply, "unmatched_credit"))
+    == deal.settle(balance.credited)
+}
+
+data DecidedLine is Json { invoice_id: Int, line: Int, net: Money, counts: Bool, verdict: Verdict }
+
+fn Model.compare_lines(self, deal: Deal, through: Str?) {
+  lines = @lines(through else "9999-12-31")
+  expected = lines.filter(line => deal.terms.covers(line)).map(line => DecidedLine {
+    invoice_id: line.invoice,
+    line: line.number,
+    net: Money.units(line.cents),
+    counts: deal.terms.takes(deal.terms.counts, line),
+    verdict: @verdict(deal, line, lines),
+  })
+
+  reply = @acme.get("/agreements/{deal.id}/lines?through={through else ""}")
+  expect shown<List<DecidedLine>>(reply, "items") == expected
+}
+
+data Listed is Json { agreement_id: Int }
+
+fn Model.compare_reports(self) {
+  page = "items.{@acme.supplier - 1}"
+  debts = @acme.manager.get("/reports/unpaid")
+  unsettled = @deals.filter(deal => {
+    balance = @balance(deal)
+    balance.earned != balance.claimed or balance.claimed != balance.credited
+  })
+
+  expect shown<List<Listed>>(debts, "{page}.agreements") == listed(unsettled)
+  expect shown<List<Balance>>(debts, "{page}.agreements") == unsettled.map(deal => @balance(deal))
+  expect shown<Money>(debts, "{page}.unpaid") == @deals.sum(deal => @balance(deal).unpaid)
+  expect shown<Money>(debts, "{page}.overpaid") == @deals.sum(deal => @balance(deal).overpaid)
+
+  targets = @acme.manager.get("/reports/tiers")
+  running = @deals.filter(deal => deal.terms.ends_on >= today)
+  expect shown<List<Listed>>(targets, "{page}.agreements") == listed(running)
+  expect shown<List<Progress>>(targets, "{page}.agreements")
+    == running.map(deal => deal.terms.progress(@lines()))
+}
+
+fn listed(deals: [Deal]) -> List<Listed> { deals.map(deal => Listed { agreement_id: deal.id }) }
+
+fn Model.compare(self, edit rng: Rng) {
+  for deal in @deals {
+    @compare_statement(deal)
+    @compare_lines(deal, none)
+  }
+
+  @compare_lines(pick(edit rng, @deals), pick(edit rng, days))
+  @compare_reports()
 }
 
 test "a year of agreements, purchases, returns, claims and credits agrees with a plain model" {
@@ -352,12 +486,12 @@ test "a year of agreements, purchases, returns, claims and credits agrees with a
         for _ in 0..2 { model.send_back(edit rng) }
         model.receive(edit rng)
         model.prepare(quarter)
-        model.compare()
+        model.compare(edit rng)
 
         // The quarter is prepared again after some changes, or else an earlier one is refused.
         for _ in 0..6 { model.amend(edit rng) }
         model.prepare(if rng.below(4) == 0 { max(quarter - 1, 1) } else { quarter })
-        model.compare()
+        model.compare(edit rng)
       }
     }
   })
