@@ -1,7 +1,7 @@
 // Decides which lines earn under each of a supplier's agreements, and adds up what they earn.
 import json { Json }
 import ./money { Total }
-import ./terms { Agreement, Purchase }
+import ./terms { Agreement, Purchase, Terms, falls_under }
 import ./tiers
 
 // An agreement, and the purchases that count toward its thresholds. Exclusions don't change what
@@ -27,9 +27,7 @@ pub fn rank(agreements: [Agreement], purchases: [Purchase]) -> Ranking {
   claim is_permutation(ranked.map(contender => contender.agreement), agreements)
   claim every at in 1..ranked.size { not outranks(ranked[at].agreement, ranked[at - 1].agreement) }
   claim every contender in ranked {
-    contender.counted == purchases.sum(purchase => {
-      if contender.agreement.terms.is_counted(purchase) { purchase.net } else { 0 }
-    })
+    contender.counted.units == counted_under(contender.agreement.terms, purchases)
   }
 
   contenders = agreements
@@ -54,7 +52,15 @@ spec fn outranks(one: Agreement, other: Agreement) -> Bool {
     or (one.terms.priority == other.terms.priority and one.id < other.id)
 }
 
+spec fn counted_under(agreed: Terms, purchases: [Purchase]) -> Int {
+  purchases.sum(purchase => {
+    if falls_under(agreed, agreed.counts, purchase) { purchase.net.units } else { 0 }
+  })
+}
+
 fn counted_toward(agreement: Agreement, purchases: [Purchase]) -> Total {
+  claim result.units == counted_under(agreement.terms, purchases)
+
   purchases.sum(purchase => if agreement.terms.is_counted(purchase) { purchase.net } else { 0 })
 }
 
@@ -102,7 +108,7 @@ spec fn earns(ranked: [Contender], at: Int, purchase: Purchase) -> Bool {
   decreases max(at, 0)
 
   0 <= at < ranked.size
-    and ranked[at].agreement.terms.is_eligible(purchase)
+    and falls_under(ranked[at].agreement.terms, ranked[at].agreement.terms.earns, purchase)
     and ranked[at].agreement.terms.tiers.any(tier => tier.threshold <= ranked[at].counted)
     and every ahead in 0..at {
       not (earns(ranked, ahead, purchase) and are_exclusive(ranked[ahead], ranked[at]))

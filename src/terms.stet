@@ -51,15 +51,29 @@ fn Scope.has(self, purchase: Purchase) -> Bool {
   not @except.has(purchase)
 }
 
-pub fn Terms.runs_on(self, date: Date) -> Bool { @starts_on <= date <= @ends_on }
+fn Terms.runs_on(self, date: Date) -> Bool { @starts_on <= date <= @ends_on }
 
 pub fn Terms.is_counted(self, purchase: Purchase) -> Bool {
+  claim result == falls_under(self, @counts, purchase)
+
   @runs_on(purchase.date) and @counts.has(purchase)
 }
 
 // Whether the purchase would earn, given a tier and no agreement that excludes this one.
 pub fn Terms.is_eligible(self, purchase: Purchase) -> Bool {
+  claim result == falls_under(self, @earns, purchase)
+
   @runs_on(purchase.date) and @earns.has(purchase)
+}
+
+// The rule for a period and a scope. Claims use this, and never the code's own tests above, so that
+// a slip in those can't change what's claimed.
+pub spec fn falls_under(agreed: Terms, scope: Scope, purchase: Purchase) -> Bool {
+  if purchase.date < agreed.starts_on or agreed.ends_on < purchase.date { return false }
+  if scope.except.skus.has(purchase.sku) { return false }
+  if scope.except.categories.has(purchase.category) { return false }
+  wanted = scope.only else return true
+  wanted.skus.has(purchase.sku) or wanted.categories.has(purchase.category)
 }
 
 // A product or a category that isn't in one of these makes no difference to the agreement.
