@@ -11,15 +11,21 @@ pub data Contender { agreement: Agreement, counted: Total }
 fn Contender.has_tier(self) -> Bool { tiers.reached(@agreement.terms.tiers, @counted) is not none }
 
 // The contenders are in the order in which they get their pick of the lines. For each, `rivals` has
-// the places of those ahead that it clashes with, so that they aren't looked for at every line.
+// the places of those ahead that it clashes with, in order, so that they aren't looked for at every
+// line.
 pub type Ranking { pub readonly contenders: List<Contender>, rivals: List<List<Int>> }
   claim @rivals.size == @contenders.size
   claim every at in 0..@rivals.size { lists_rivals(@rivals[at], @contenders, at) }
 
 spec fn lists_rivals(places: [Int], ranked: [Contender], at: Int) -> Bool {
-  0 <= at < ranked.size and (every place in places { 0 <= place < at }) and every ahead in 0..at {
-    places.has(ahead) == are_exclusive(ranked[ahead], ranked[at])
-  }
+  0 <= at < ranked.size
+    and (every place in places { 0 <= place < at })
+    and (every one in 0..places.size {
+      every later in one + 1..places.size { places[one] < places[later] }
+    })
+    and every ahead in 0..at {
+      places.has(ahead) == are_exclusive(ranked[ahead], ranked[at])
+    }
 }
 
 pub fn rank(agreements: [Agreement], purchases: [Purchase]) -> Ranking {
@@ -72,6 +78,7 @@ pub Verdict is Json
 pub fn Ranking.verdicts(self, purchase: Purchase) -> List<Verdict> {
   claim result.size == @contenders.size
   claim every at, verdict in result { (verdict == :earns) == earns(@contenders, at, purchase) }
+  claim every at, verdict in result { is_right(verdict, @contenders, at, purchase) }
 
   // A line never earns under two agreements that exclude each other.
   claim every one in 0..result.size {
@@ -85,9 +92,7 @@ pub fn Ranking.verdicts(self, purchase: Purchase) -> List<Verdict> {
   var decided = List<Verdict>()
   for at in 0..@contenders.size {
     invariant decided.size == at
-    invariant every done in 0..at {
-      (decided[done] == :earns) == earns(@contenders, done, purchase)
-    }
+    invariant every done in 0..at { is_right(decided[done], @contenders, done, purchase) }
 
     decided.push(@next_verdict(decided, purchase))
   }
@@ -97,6 +102,10 @@ pub fn Ranking.verdicts(self, purchase: Purchase) -> List<Verdict> {
 
 // Decides for the first contender that has no verdict yet.
 fn Ranking.next_verdict(self, decided: [Verdict], purchase: Purchase) -> Verdict {
+  proved require decided.size < @contenders.size
+  proved require every done, verdict in decided { is_right(verdict, @contenders, done, purchase) }
+  claim is_right(result, @contenders, decided.size, purchase)
+
   contender = @contenders[decided.size]
   if not contender.agreement.terms.is_eligible(purchase) { return :not_eligible }
   if not contender.has_tier() { return :no_tier }
@@ -104,15 +113,47 @@ fn Ranking.next_verdict(self, decided: [Verdict], purchase: Purchase) -> Verdict
   :lost_to(@contenders[winner].agreement.id)
 }
 
+// The reason is the first that applies, and `lost_to` names the first rival that the line earns
+// under.
+spec fn is_right(verdict: Verdict, ranked: [Contender], at: Int, purchase: Purchase) -> Bool {
+  if not (0 <= at < ranked.size) { return false }
+  match verdict {
+    :earns => earns(ranked, at, purchase)
+    :not_eligible => not may_earn(ranked[at], purchase)
+    :no_tier => may_earn(ranked[at], purchase) and not passes_a_threshold(ranked[at])
+    :lost_to(id) => may_earn(ranked[at], purchase)
+      and passes_a_threshold(ranked[at])
+      and any winner in 0..at {
+        ranked[winner].agreement.id == id
+          and takes_from(ranked, winner, at, purchase)
+          and every ahead in 0..winner { not takes_from(ranked, ahead, at, purchase) }
+      }
+  }
+}
+
+spec fn takes_from(ranked: [Contender], ahead: Int, at: Int, purchase: Purchase) -> Bool {
+  0 <= ahead < at < ranked.size
+    and earns(ranked, ahead, purchase)
+    and are_exclusive(ranked[ahead], ranked[at])
+}
+
 spec fn earns(ranked: [Contender], at: Int, purchase: Purchase) -> Bool {
   decreases max(at, 0)
 
   0 <= at < ranked.size
-    and falls_under(ranked[at].agreement.terms, ranked[at].agreement.terms.earns, purchase)
-    and ranked[at].agreement.terms.tiers.any(tier => tier.threshold <= ranked[at].counted)
+    and may_earn(ranked[at], purchase)
+    and passes_a_threshold(ranked[at])
     and every ahead in 0..at {
       not (earns(ranked, ahead, purchase) and are_exclusive(ranked[ahead], ranked[at]))
     }
+}
+
+spec fn may_earn(contender: Contender, purchase: Purchase) -> Bool {
+  falls_under(contender.agreement.terms, contender.agreement.terms.earns, purchase)
+}
+
+spec fn passes_a_threshold(contender: Contender) -> Bool {
+  contender.agreement.terms.tiers.any(tier => tier.threshold <= contender.counted)
 }
 
 spec fn are_exclusive(one: Contender, other: Contender) -> Bool {

@@ -63,6 +63,14 @@ test "an agreement that has lost a line doesn't keep it from a third" {
   expect earned(chain, pumps_and_valves(600, 400)) == "1: 20.00, 2: 0.00, 3: 20.00"
 }
 
+test "a line that two rivals have is lost to the first, and never to one that lost it too" {
+  purchases = pumps_and_valves(600, 400)
+  both = rank([annual(1), annual(2), annual(3, [2, 1])], purchases)
+  expect both.verdicts(purchases[0]) == [:earns, :earns, :lost_to(1)]
+  chain = rank([annual(1), annual(2, [1]), annual(3), annual(4, [2, 3])], purchases)
+  expect chain.verdicts(purchases[0]) == [:earns, :lost_to(1), :earns, :lost_to(3)]
+}
+
 test "no purchases earn nothing" {
   expect earned([annual(1)], []) == "1: 0.00"
   expect earned([], pumps_and_valves(1, 1)) == ""
