@@ -48,6 +48,16 @@ pub fn match_credits(amounts: [Money], credited: Total) -> Matched {
   claim result.settlements.sum(settled => settled.credited) + result.unmatched == credited
   claim result.settlements.sum(settled => settled.outstanding) == max(amounts.sum() - credited, 0)
 
+  // What's withdrawn is just what negative claims gave back, if there was that much to cancel.
+  claim result.settlements.sum(settled => settled.withdrawn)
+    == min(-amounts.sum(amount => min(amount, 0)), amounts.sum(amount => max(amount, 0)))
+
+  claim every newer in 0..result.settlements.size {
+    every older in 0..newer {
+      waits_for(result.settlements[newer], result.settlements[older])
+    }
+  }
+
   var given_back = -amounts.sum(amount => min(amount, 0))
   var unmatched: Money = credited
   var settlements = List<Settlement>()
@@ -57,6 +67,10 @@ pub fn match_credits(amounts: [Money], credited: Total) -> Matched {
     invariant min(settlements.sum(settled => settled.outstanding), given_back + unmatched) == 0
     invariant settlements.sum(settled => settled.outstanding) - given_back - unmatched
       == amounts[..at].sum() + amounts[at..].sum(later => min(later, 0)) - credited
+    invariant every settled in settlements {
+      (given_back == 0 or settled.credited + settled.outstanding == 0)
+        and (unmatched == 0 or settled.outstanding == 0)
+    }
 
     asked = max(amount, 0)
     withdrawn = min(asked, given_back)
@@ -78,4 +92,11 @@ spec fn splits(settled: Settlement, amount: Money) -> Bool {
     and settled.credited >= 0
     and settled.outstanding >= 0
     and settled.withdrawn + settled.credited + settled.outstanding == max(amount, 0)
+}
+
+// Nothing of a claim is withdrawn while any of an older one stands, and nothing of it is paid while
+// an older one is outstanding.
+spec fn waits_for(newer: Settlement, older: Settlement) -> Bool {
+  (newer.withdrawn == 0 or older.credited + older.outstanding == 0)
+    and (newer.credited == 0 or older.outstanding == 0)
 }

@@ -14,6 +14,16 @@ test "a claim that was given back isn't waiting for a credit" {
   expect matched.settlements[2] == Settlement { withdrawn: 0, credited: 140, outstanding: 10 }
 }
 
+test "negative claims cancel the oldest first, and credits pay what's left of them" {
+  expect match_credits([100, 50, -70, 25, -50], 40).settlements == [
+    Settlement { withdrawn: 100, credited: 0, outstanding: 0 },
+    Settlement { withdrawn: 20, credited: 30, outstanding: 0 },
+    Settlement { withdrawn: 0, credited: 0, outstanding: 0 },
+    Settlement { withdrawn: 0, credited: 10, outstanding: 15 },
+    Settlement { withdrawn: 0, credited: 0, outstanding: 0 },
+  ]
+}
+
 test "credit beyond what's claimed stays unmatched" {
   expect match_credits([], 5).unmatched == 5
   expect match_credits([100, -30], 100).unmatched == 30
