@@ -162,5 +162,33 @@ pub Migrations is db.Schema {
         """,
       message: "An agreement's credits can't add up to less than zero, or reach ten trillion.",
     ),
+    db_rules.always(
+      "invoice_adds_up",
+      "invoice",
+      """
+        total = (
+          select sum(amount) from invoice_line
+          where supplier_id = invoice.supplier_id and invoice_id = invoice.id)
+        """,
+    ),
+    // Adding up a supplier's invoices at each write would slow it as they pile up. So the database
+    // keeps its own tally, which no route writes, and checks the routes' figure against that.
+    db.step(
+      "tally_invoices",
+      """
+        alter table supplier add tallied numeric not null default 0;
+        create function tally_invoice() returns trigger language plpgsql as $$
+          begin
+            update supplier set tallied = tallied - old.total where id = old.supplier_id;
+            update supplier set tallied = tallied + new.total where id = new.supplier_id;
+            return null;
+          end $$;
+        create trigger tally_invoice after insert or update or delete on invoice
+          for each row execute function tally_invoice();
+        update supplier
+          set tallied = (select coalesce(sum(total), 0) from invoice where supplier_id = supplier.id)
+        """,
+    ),
+    db_rules.always("invoiced_adds_up", "supplier", "invoiced = tallied"),
   ]
 }

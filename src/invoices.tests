@@ -1,7 +1,11 @@
 import keys
 import tasks
+import server/db { Schema }
 import server/scenarios
-import ./office { Office, invoice, with_server }
+import server/test_db
+import ./database
+import ./main
+import ./office { Office, database_refuses, invoice, with_server }
 
 with scenarios, Keys, keys.KeyChecks = office.fake_keys()
 
@@ -64,5 +68,60 @@ test "a supplier's invoices can't add up to more than a total holds" {
     expect acme.enter("/invoices", one_more).text_at("code") == "over_quota"
     expect acme.clerk.delete(acme.path("/invoices/{largest}")).status() == 204
     expect acme.enter("/invoices", one_more).status() == 201
+  })
+}
+
+test "the database itself keeps an invoice's total equal to its lines" {
+  with_server(() => {
+    acme = Office.open()
+    _ = acme.buy("a", "2026-02-01", [("pumps", 100), ("valves", 50)])
+    _ = acme.buy("b", "2026-02-01", [("pumps", 0)])
+    expect database_refuses("update invoice_line set amount = 51 where line = 2")
+    expect database_refuses("update invoice_line set invoice_id = 2 where line = 2")
+    expect database_refuses("delete from invoice_line where line = 2")
+    expect database_refuses("delete from invoice_line where invoice_id = 2")
+    expect database_refuses("insert into invoice_line values (1, 1, 3, 'P', 'PUMPS', 0.01)")
+    expect database_refuses("update invoice set total = 150 - total")
+    expect not database_refuses("update invoice_line set amount = 75 where invoice_id = 1")
+  })
+}
+
+test "the database itself keeps what a supplier has invoiced equal to its invoices" {
+  with_server(() => {
+    acme = Office.open()
+    _ = acme.buy("a", "2026-02-01", [("pumps", 100)])
+    expect database_refuses("update supplier set invoiced = 99.99")
+    expect database_refuses("delete from invoice")
+    expect database_refuses("""
+      with added as (insert into invoice values (9, 1, 'B', '2026-02-01', 5))
+      insert into invoice_line values (1, 9, 1, 'P', 'PUMPS', 5)
+      """)
+
+    expect database_refuses(
+      "with changed as (update invoice set total = 5) update invoice_line set amount = 5"
+    )
+
+    expect not database_refuses("""
+      with changed as (update invoice set total = 5), lines as (update invoice_line set amount = 5)
+      update supplier set invoiced = 5
+      """)
+  })
+}
+
+test "invoices that were entered before the database kept a tally are in it" {
+  first_release = database.Migrations.steps[..14]
+  inserts: [Sql; 1] = [
+    """
+      insert into supplier (code, name, invoiced) values ('OLD', 'Old', 7), ('IDLE', 'Idle', 0);
+      insert into invoice (supplier_id, number, date, total) values (1, 'A', '2026-02-01', 7);
+      insert into invoice_line values (1, 1, 1, 'P', 'PUMPS', 7)
+      """,
+  ]
+
+  test_db.run(main.main, first_release, inserts: inserts, () => {
+    old_supplier = Office { ..Office.open(), supplier: 1 }
+    _ = old_supplier.buy("b", "2026-02-01", [("pumps", 100)])
+    expect old_supplier.clerk.delete(old_supplier.path("/invoices/1")).status() == 204
+    expect test_db.rows("select invoiced from supplier where id = 1") == [[some("100.00")]]
   })
 }

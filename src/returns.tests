@@ -66,7 +66,13 @@ test "the database itself keeps a line's returns within the line" {
     _ = acme.send_back(acme.buy("a", "2026-02-01", [("pumps", 100)]), "r", "2026-03-01", [(1, 60)])
     expect database_refuses("update return_line set amount = 61")
     expect database_refuses("update invoice_line set returned = 0")
-    expect database_refuses("update invoice_line set amount = 59")
-    expect not database_refuses("update invoice_line set amount = 60")
+    for (amount, is_refused) in [(59, true), (60, false)] {
+      expect is_refused == database_refuses("""
+        with
+          invoices as (update invoice set total = {amount}::bigint),
+          suppliers as (update supplier set invoiced = {amount}::bigint)
+        update invoice_line set amount = {amount}::bigint
+        """)
+    }
   })
 }
