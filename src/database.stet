@@ -190,5 +190,13 @@ pub Migrations is db.Schema {
         """,
     ),
     db_rules.always("invoiced_adds_up", "supplier", "invoiced = tallied"),
+    db.step(
+      "tie_return_to_its_invoice",
+      """
+        alter table goods_return add unique (id, supplier_id, invoice_id);
+        alter table return_line add foreign key (return_id, supplier_id, invoice_id)
+          references goods_return (id, supplier_id, invoice_id)
+        """,
+    ),
   ]
 }

@@ -58,16 +58,18 @@ spec fn outranks(one: Agreement, other: Agreement) -> Bool {
     or (one.terms.priority == other.terms.priority and one.id < other.id)
 }
 
+spec fn kept(purchase: Purchase) -> Int { purchase.amount.units - purchase.returned.units }
+
 spec fn counted_under(agreed: Terms, purchases: [Purchase]) -> Int {
   purchases.sum(purchase => {
-    if falls_under(agreed, agreed.counts, purchase) { purchase.net.units } else { 0 }
+    if falls_under(agreed, agreed.counts, purchase) { kept(purchase) } else { 0 }
   })
 }
 
 fn counted_toward(agreement: Agreement, purchases: [Purchase]) -> Total {
   claim result.units == counted_under(agreement.terms, purchases)
 
-  purchases.sum(purchase => if agreement.terms.is_counted(purchase) { purchase.net } else { 0 })
+  purchases.sum(purchase => if agreement.terms.is_counted(purchase) { purchase.net() } else { 0 })
 }
 
 // `lost_to` has the id of the agreement that the line earns under instead.
@@ -185,7 +187,7 @@ pub fn Ranking.standings(self, purchases: [Purchase]) -> List<Standing> {
 }
 
 spec fn earning_under(ranked: [Contender], at: Int, purchases: [Purchase]) -> Int {
-  purchases.sum(purchase => if earns(ranked, at, purchase) { purchase.net.units } else { 0 })
+  purchases.sum(purchase => if earns(ranked, at, purchase) { kept(purchase) } else { 0 })
 }
 
 fn Ranking.earning_totals(self, purchases: [Purchase]) -> List<Total> {
@@ -195,9 +197,32 @@ fn Ranking.earning_totals(self, purchases: [Purchase]) -> List<Total> {
   var totals: List<Total> = List.filled(@contenders.size, 0)
   for purchase in purchases {
     for at, verdict in @verdicts(purchase) {
-      if verdict == :earns { totals[at] += purchase.net }
+      if verdict == :earns { totals[at] += purchase.net() }
     }
   }
 
   totals
+}
+
+// A return comes off what counts under each agreement whose period and scope have its purchase, in
+// full, whatever tier that leaves. It changes what counts under no other.
+pub proof fn return_reduces_its_purchase(
+  agreed: Terms,
+  purchases: [Purchase],
+  at: Int,
+  reduced: Purchase,
+  value: Total,
+) {
+  require 0 <= at < purchases.size
+
+  spec bought = purchases[at]
+
+  require reduced.date == bought.date
+    and reduced.sku == bought.sku
+    and reduced.category == bought.category
+  require reduced.amount == bought.amount and reduced.returned == bought.returned + value
+
+  claim counted_under(agreed, purchases.with_item_at(at, reduced))
+    == counted_under(agreed, purchases)
+      - if falls_under(agreed, agreed.counts, bought) { value.units } else { 0 }
 }

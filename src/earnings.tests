@@ -71,6 +71,12 @@ test "a line that two rivals have is lost to the first, and never to one that lo
   expect chain.verdicts(purchases[0]) == [:earns, :lost_to(1), :earns, :lost_to(3)]
 }
 
+test "a return of one cent can lose a tier, which gives its lines to the next agreement" {
+  var purchases = pumps_and_valves(2000, 100)
+  purchases[0].returned = 0.01
+  expect earned([annual(1), pump_promotion(2)], purchases) == "2: 0.00, 1: 42.00"
+}
+
 test "no purchases earn nothing" {
   expect earned([annual(1)], []) == "1: 0.00"
   expect earned([], pumps_and_valves(1, 1)) == ""

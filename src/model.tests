@@ -422,13 +422,25 @@ fn Model.compare_statement(self, deal: Deal) {
     == deal.settle(balance.credited)
 }
 
-data DecidedLine is Json { invoice_id: Int, line: Int, net: Money, counts: Bool, verdict: Verdict }
+data DecidedLine is Json {
+  invoice_id: Int,
+  line: Int,
+  date: Text,
+  sku: Text,
+  category: Text,
+  net: Money,
+  counts: Bool,
+  verdict: Verdict,
+}
 
 fn Model.compare_lines(self, deal: Deal, through: Str?) {
   lines = @lines(through else "9999-12-31")
   expected = lines.filter(line => deal.terms.covers(line)).map(line => DecidedLine {
     invoice_id: line.invoice,
     line: line.number,
+    date: line.day,
+    sku: line.item.sku,
+    category: line.item.category,
     net: Money.units(line.cents),
     counts: deal.terms.takes(deal.terms.counts, line),
     verdict: @verdict(deal, line, lines),

@@ -10,11 +10,11 @@ import ./terms { Agreement, Purchase }
 pub data Line { invoice_id: Int, line: Int, purchase: Purchase }
 pub Line is Row
 
-// Every line, less all of its returns, whenever they were made. With `through`, it leaves out
+// Every line, with all of its returns, whenever they were made. With `through`, it leaves out
 // what was bought after that day.
 pub fn lines(supplier: Int, through: Date?) -> sql.Rows<Line> {
   rows: sql.Rows<Line> = """
-    select invoice_id, line, date, sku, category, amount - returned as net
+    select invoice_id, line, date, sku, category, amount, returned
     from {access.invoice_lines(supplier)}
     join {access.invoices(supplier)} on invoice.id = invoice_line.invoice_id
     """
@@ -35,7 +35,8 @@ fn totals(edit tx: Tx, supplier: Int, agreed: [Agreement], through: Date?) -> Li
 
   // Postgres hashes these subqueries, whereas `= any` may search the whole array for every line.
   tx.all<Purchase>("""
-    select min(date) as date, min(sku) as sku, min(category) as category, sum(net) as net
+    select min(date) as date, min(sku) as sku, min(category) as category,
+      sum(amount) as amount, sum(returned) as returned
     from {lines(supplier, through)}
     group by
       width_bucket(date, {starts}::date[]),
@@ -46,12 +47,17 @@ fn totals(edit tx: Tx, supplier: Int, agreed: [Agreement], through: Date?) -> Li
 }
 
 pub fn ranking(edit tx: Tx, supplier: Int, through: Date?) -> Ranking {
+  claim access.returns never called and access.LockedSupplier.returns never called
+
   agreed = agreements.all_with(edit tx, supplier)
   earnings.rank(agreed, totals(edit tx, supplier, agreed, through))
 }
 
 // What each of the supplier's agreements has earned, in the order that they were entered.
 pub fn standings(edit tx: Tx, supplier: Int, through: Date?) -> List<Standing> {
+  // That's the only table with a return's own date, so the date can't change what's earned.
+  claim access.returns never called and access.LockedSupplier.returns never called
+
   agreed = agreements.all_with(edit tx, supplier)
   bought = totals(edit tx, supplier, agreed, through)
   earnings.rank(agreed, bought).standings(bought).sorted_by(standing => standing.agreement.id)

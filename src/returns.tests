@@ -76,3 +76,21 @@ test "the database itself keeps a line's returns within the line" {
     }
   })
 }
+
+test "the database itself keeps a return on the invoice whose lines it reduces" {
+  with_server(() => {
+    acme = Office.open()
+    _ = acme.send_back(acme.buy("a", "2026-12-31", [("pumps", 100)]), "r", "2027-01-05", [(1, 60)])
+    _ = acme.buy("b", "2027-01-01", [("pumps", 100)])
+    expect database_refuses("update goods_return set invoice_id = 2")
+    expect database_refuses("""
+      with moved as (update return_line set invoice_id = 2)
+      update invoice_line set returned = 60 - returned
+      """)
+
+    expect not database_refuses("""
+      with heading as (update goods_return set invoice_id = 2), moved as (update return_line set invoice_id = 2)
+      update invoice_line set returned = 60 - returned
+      """)
+  })
+}

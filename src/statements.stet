@@ -2,6 +2,7 @@
 import error
 import format
 import json { Json }
+import time { Date }
 import server/db { Page, Tx }
 import server/http { SignedIn }
 import server/owned
@@ -9,11 +10,10 @@ import server/verbs { Verbs }
 import ./claims { Claim }
 import ./credits
 import ./earnings { Standing, Verdict }
-import ./fields { Day }
+import ./fields { Code, Day }
 import ./matching { Balance, Settlement }
 import ./money { Money, Total }
 import ./purchases
-import ./terms { Purchase }
 import ./tiers { NextTier, Tier }
 
 pub fn add_routes(edit router: http.Router<Text>) {
@@ -77,7 +77,10 @@ fn show_statement(_: SignedIn<Text>, edit tx: Tx, supplier: Int, id: Int) -> Sta
 data DecidedLine is Json {
   invoice_id: Int,
   line: Int,
-  purchase: format.Flat<Purchase>,
+  date: Date,
+  sku: Code,
+  category: Code,
+  net: Money,
   counts: Bool,
   verdict: Verdict,
 }
@@ -104,7 +107,10 @@ fn list_lines(
   items = page.items.map(line => DecidedLine {
     invoice_id: line.invoice_id,
     line: line.line,
-    purchase: format.Flat(line.purchase),
+    date: line.purchase.date,
+    sku: line.purchase.sku,
+    category: line.purchase.category,
+    net: line.purchase.net(),
     counts: agreed.is_counted(line.purchase),
     verdict: ranking.verdicts(line.purchase)[at],
   })

@@ -6,10 +6,14 @@ import ./fields { Code, Day, Name }
 import ./money { Total }
 import ./tiers { Basis, Tiers }
 
-// Goods that were bought, less whatever has been returned of them since. `date` is the invoice's,
-// so a return reduces the period of its purchase.
-pub data Purchase { date: Date, sku: Code, category: Code, net: Total }
-pub Purchase is Json, Row
+// Goods that were bought, and how much of them has been returned since. `date` is the invoice's,
+// and is the only one, so a return reduces the period of its purchase.
+pub data Purchase { date: Date, sku: Code, category: Code, amount: Total, returned: Total }
+  where returned <= amount
+
+pub Purchase is Row
+
+pub fn Purchase.net(self) -> Total { @amount - @returned }
 
 pub type Codes = Set<Code> where it.size <= 500
 

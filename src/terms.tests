@@ -2,8 +2,8 @@ pub fn day(text: Str) -> Date { Date.read(text) else panic("that's a date") }
 
 pub fn code(text: Str) -> Code { Code.read(text) else panic("that's a code") }
 
-pub fn bought(date: Str, sku: Str, category: Str, net: Total) -> Purchase {
-  Purchase { date: day(date), sku: code(sku), category: code(category), net }
+pub fn bought(date: Str, sku: Str, category: Str, amount: Total) -> Purchase {
+  Purchase { date: day(date), sku: code(sku), category: code(category), amount, returned: 0 }
 }
 
 // 2% on everything in 2026, once that reaches 1,000.
