@@ -1,5 +1,6 @@
 // Decides which lines earn under each of a supplier's agreements, and adds up what they earn.
 import json { Json }
+import time { Date }
 import ./money { Total }
 import ./terms { Agreement, Purchase, Terms, falls_under }
 import ./tiers
@@ -202,6 +203,31 @@ fn Ranking.earning_totals(self, purchases: [Purchase]) -> List<Total> {
   }
 
   totals
+}
+
+// With `through`, this leaves out what was bought after that day.
+pub fn bought_by(purchases: [Purchase], through: Date?) -> List<Purchase> {
+  claim result == purchases.filter(purchase => not is_after(purchase, through))
+
+  last = through else return copy purchases
+  purchases.filter(purchase => purchase.date <= last)
+}
+
+pub spec fn is_after(purchase: Purchase, through: Date?) -> Bool {
+  through is some(last) and last < purchase.date
+}
+
+// What each agreement has earned on what was bought by `through`, in order of id.
+pub fn standings_through(
+  agreements: [Agreement],
+  purchases: [Purchase],
+  through: Date?,
+) -> List<Standing> {
+  spec in_time = bought_by(purchases, through)
+  claim is_permutation(result, rank(agreements, in_time).standings(in_time))
+
+  bought = bought_by(purchases, through)
+  rank(agreements, bought).standings(bought).sorted_by(standing => standing.agreement.id)
 }
 
 // A return comes off what counts under each agreement whose period and scope have its purchase, in

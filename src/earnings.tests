@@ -1,4 +1,4 @@
-import ./terms { Goods, Scope, Terms, bought, code, plain_terms }
+import ./terms { Goods, Scope, Terms, bought, code, day, plain_terms }
 import ./tiers { Tier }
 
 fn annual(id: Int, excludes: List<Int> = []) -> Agreement {
@@ -75,6 +75,14 @@ test "a return of one cent can lose a tier, which gives its lines to the next ag
   var purchases = pumps_and_valves(2000, 100)
   purchases[0].returned = 0.01
   expect earned([annual(1), pump_promotion(2)], purchases) == "2: 0.00, 1: 42.00"
+}
+
+test "a purchase on the last day is included, and one on the next can't even reach a tier" {
+  purchases = [bought("2026-04-01", "p1", "pumps", 500), bought("2026-03-31", "p1", "pumps", 600)]
+  [in_march] = standings_through([annual(1)], purchases, day("2026-03-31")) else panic("one")
+  expect in_march.counted == 600 and in_march.earned == 0
+  through = each(some(day("2026-04-01")), some(day("9999-12-31")), none)
+  expect standings_through([annual(1)], purchases, through)[0].earned == 22
 }
 
 test "no purchases earn nothing" {

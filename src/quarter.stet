@@ -20,6 +20,9 @@ pub Quarter is FromText {
 }
 
 pub fn Quarter.last_day(self) -> Date {
+  claim result.year == @year and result.month == 3 * @number
+  claim Date.of(@year, result.month, result.day + 1) is none
+
   Date { year: @year, month: @number * 3, day: if @number is 2 | 3 { 30 } else { 31 } }
 }
 

@@ -100,9 +100,8 @@ fn list_lines(
   ranking = purchases.ranking(edit tx, supplier, cutoff.through)
   at = error.found(ranking.contenders.find_where(contender => contender.agreement.id == id))
   agreed = ranking.contenders[at].agreement.terms
-  rows = purchases.lines(supplier, cutoff.through)
-    .where("date between {agreed.starts_on} and {agreed.ends_on}")
-
+  last = min(agreed.ends_on, cutoff.through else agreed.ends_on)
+  rows = purchases.lines(supplier).where("date between {agreed.starts_on} and {last}")
   page = tx.page<purchases.Line>(rows, "invoice_id, line", paging.page())
   items = page.items.map(line => DecidedLine {
     invoice_id: line.invoice_id,
