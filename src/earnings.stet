@@ -59,9 +59,9 @@ spec fn outranks(one: Agreement, other: Agreement) -> Bool {
     or (one.terms.priority == other.terms.priority and one.id < other.id)
 }
 
-spec fn kept(purchase: Purchase) -> Int { purchase.amount.units - purchase.returned.units }
+pub spec fn kept(purchase: Purchase) -> Int { purchase.amount.units - purchase.returned.units }
 
-spec fn counted_under(agreed: Terms, purchases: [Purchase]) -> Int {
+pub spec fn counted_under(agreed: Terms, purchases: [Purchase]) -> Int {
   purchases.sum(purchase => {
     if falls_under(agreed, agreed.counts, purchase) { kept(purchase) } else { 0 }
   })
@@ -140,7 +140,7 @@ spec fn takes_from(ranked: [Contender], ahead: Int, at: Int, purchase: Purchase)
     and are_exclusive(ranked[ahead], ranked[at])
 }
 
-spec fn earns(ranked: [Contender], at: Int, purchase: Purchase) -> Bool {
+pub spec fn earns(ranked: [Contender], at: Int, purchase: Purchase) -> Bool {
   decreases max(at, 0)
 
   0 <= at < ranked.size
@@ -151,7 +151,7 @@ spec fn earns(ranked: [Contender], at: Int, purchase: Purchase) -> Bool {
     }
 }
 
-spec fn may_earn(contender: Contender, purchase: Purchase) -> Bool {
+pub spec fn may_earn(contender: Contender, purchase: Purchase) -> Bool {
   falls_under(contender.agreement.terms, contender.agreement.terms.earns, purchase)
 }
 
@@ -187,7 +187,7 @@ pub fn Ranking.standings(self, purchases: [Purchase]) -> List<Standing> {
   })
 }
 
-spec fn earning_under(ranked: [Contender], at: Int, purchases: [Purchase]) -> Int {
+pub spec fn earning_under(ranked: [Contender], at: Int, purchases: [Purchase]) -> Int {
   purchases.sum(purchase => if earns(ranked, at, purchase) { kept(purchase) } else { 0 })
 }
 

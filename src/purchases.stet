@@ -5,7 +5,8 @@ import server/db { Tx }
 import ./access
 import ./agreements
 import ./earnings { Ranking, Standing }
-import ./terms { Agreement, Purchase }
+import ./groups { Distinctions }
+import ./terms { Purchase }
 
 pub data Line { invoice_id: Int, line: Int, purchase: Purchase }
 pub Line is Row
@@ -19,18 +20,11 @@ pub fn lines(supplier: Int) -> sql.Rows<Line> {
     """
 }
 
-// There may be millions of lines, so the database adds up those that no agreement can tell apart:
-// they're between the same starts and ends, and differ only in codes that no agreement names. Any
-// of a group's dates and codes can then stand for all of them. No group straddles `through` either.
-fn totals(edit tx: Tx, supplier: Int, agreed: [Agreement], through: Date?) -> List<Purchase> {
-  if agreed.is_empty() { return [] }
-  starts = agreed.map(agreement => agreement.terms.starts_on).sorted()
-  var ends = agreed.map(agreement => agreement.terms.ends_on)
-  if through is some(last) { ends.push(last) }
-  ends.sort()
-  named = agreed.flat_map(agreement => agreement.terms.named_goods())
-  skus = Set.of(named.flat_map(goods => goods.skus.keys()))
-  categories = Set.of(named.flat_map(goods => goods.categories.keys()))
+// Adds up the lines that have the same `groups.Key`. Any of a group's dates and codes can stand for
+// all of them.
+fn totals(edit tx: Tx, supplier: Int, known: Distinctions) -> List<Purchase> {
+  Distinctions { starts, ends, skus, categories } = known
+  if starts.is_empty() { return [] }  // There are no agreements.
 
   // Postgres hashes these subqueries, whereas `= any` may search the whole array for every line.
   tx.all<Purchase>("""
@@ -49,7 +43,8 @@ pub fn ranking(edit tx: Tx, supplier: Int, through: Date?) -> Ranking {
   claim access.returns never called and access.LockedSupplier.returns never called
 
   agreed = agreements.all_with(edit tx, supplier)
-  earnings.rank(agreed, earnings.bought_by(totals(edit tx, supplier, agreed, through), through))
+  bought = totals(edit tx, supplier, groups.distinctions(agreed, through))
+  earnings.rank(agreed, earnings.bought_by(bought, through))
 }
 
 // What each of the supplier's agreements has earned, in the order that they were entered.
@@ -58,5 +53,6 @@ pub fn standings(edit tx: Tx, supplier: Int, through: Date?) -> List<Standing> {
   claim access.returns never called and access.LockedSupplier.returns never called
 
   agreed = agreements.all_with(edit tx, supplier)
-  earnings.standings_through(agreed, totals(edit tx, supplier, agreed, through), through)
+  bought = totals(edit tx, supplier, groups.distinctions(agreed, through))
+  earnings.standings_through(agreed, bought, through)
 }

@@ -80,11 +80,6 @@ pub spec fn falls_under(agreed: Terms, scope: Scope, purchase: Purchase) -> Bool
   wanted.skus.has(purchase.sku) or wanted.categories.has(purchase.category)
 }
 
-// A product or a category that isn't in one of these makes no difference to the agreement.
-pub fn Terms.named_goods(self) -> List<Goods> {
-  [@counts.only else Goods {}, @counts.except, @earns.only else Goods {}, @earns.except]
-}
-
 // It's enough for either to name the other.
 pub fn Agreement.clashes_with(self, other: Agreement) -> Bool {
   @terms.excludes.has(other.id) or other.terms.excludes.has(@id)
