@@ -106,8 +106,11 @@ pub fn require_supplier(edit tx: Tx, id: Int) {
 pub check LockedSupplier { pub id: Int }
 
 pub fn lock_supplier(edit tx: Tx, id: Int) -> LockedSupplier {
+  claim if succeeds { result.id == id }
+
   found = tx.one<Int>("select id from {Suppliers.rows()} where id = {id} for no key update")
-  LockedSupplier { id: error.found(found) }
+  _ = error.found(found)
+  LockedSupplier { id }
 }
 
 pub fn LockedSupplier.row(self) -> sql.Writable<Suppliers, sql.Everyone> {

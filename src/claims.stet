@@ -9,7 +9,7 @@ import server/http { SignedIn }
 import server/row
 import server/row_ids
 import server/verbs { Verbs }
-import ./access { Buyer }
+import ./access { Buyer, LockedSupplier }
 import ./earnings { Standing }
 import ./fields { Paging }
 import ./money { Money }
@@ -46,10 +46,7 @@ pub fn all_on(edit tx: Tx, supplier: Int) -> List<Claim> {
 
 // What there is to claim now, which is negative if more has been claimed than is earned.
 pub fn unclaimed(standing: Standing, earlier: [Claim]) -> Money {
-  claim result
-    == standing.earned - earlier.sum(prepared => {
-      if prepared.agreement_id == standing.agreement.id { prepared.amount } else { 0 }
-    })
+  claim result.units == left_to_claim(standing, earlier)
 
   var left: Money = standing.earned
   for prepared in earlier {
@@ -57,6 +54,12 @@ pub fn unclaimed(standing: Standing, earlier: [Claim]) -> Money {
   }
 
   left
+}
+
+spec fn left_to_claim(standing: Standing, earlier: [Claim]) -> Int {
+  standing.earned.units - earlier.sum(prepared => {
+    if prepared.agreement_id == standing.agreement.id { prepared.amount.units } else { 0 }
+  })
 }
 
 data Search is http.Query { quarter: Quarter? = none }
@@ -79,6 +82,39 @@ data Prepared is Json { claims: List<Claim>, total: Money }
 
 // The latest quarter may be prepared again, which only claims what has changed since.
 fn prepare_claims(_: Buyer, edit tx: Tx, supplier: Int, request: Request) -> Prepared {
+  claim before save(_, locked, quarter, _, _) {
+    locked.id == supplier and quarter == request.quarter
+  }
+
+  // The figures are read under the supplier's lock, and stop at the quarter's last day.
+  claim before all_on(_, id) {
+    id == supplier and access.lock_supplier(id: supplier) returned _
+  }
+
+  claim before purchases.standings(_, id, through) {
+    id == supplier
+      and access.lock_supplier(id: supplier) returned _
+      and through == request.quarter.last_day()
+  }
+
+  // Each claim is what those figures leave to claim, and none that's due is left out.
+  claim before save(_, _, _, standing, amount) {
+    last all_on returned earlier
+      and last purchases.standings returned standings
+      and standings.has(standing)
+      and amount != 0
+      and amount.units == left_to_claim(standing, earlier)
+  }
+
+  claim if succeeds {
+    last all_on returned earlier
+      and last purchases.standings returned standings
+      and every due in standings {
+        left_to_claim(due, earlier) == 0
+          or any save(_, _, _, saved, _) returned _ { identical(saved, due) }
+      }
+  }
+
   locked = access.lock_supplier(edit tx, supplier)
   last_day = request.quarter.last_day()
   if last_day >= time.date(Clock.now()) {
@@ -99,15 +135,27 @@ fn prepare_claims(_: Buyer, edit tx: Tx, supplier: Int, request: Request) -> Pre
   var claims = List<Claim>()
   for standing in purchases.standings(edit tx, supplier, last_day) {
     amount = unclaimed(standing, earlier)
-    if amount == 0 { continue }
-    claims.push(row.required(tx.execute_one<Claim>("""
-      insert into {locked.claims()}
-        (supplier_id, agreement_id, quarter, counted, earning, earned, claimed_before, amount)
-      values ({supplier}, {standing.agreement.id}, {request.quarter}, {standing.counted},
-        {standing.earning}, {standing.earned}, {standing.earned - amount}, {amount})
-      returning *
-      """)))
+    if amount != 0 {
+      claims.push(save(edit tx, locked, request.quarter, standing, amount))
+    }
   }
 
   Prepared { total: claims.sum(prepared => prepared.amount), claims }
+}
+
+// main.stet claims that nothing else writes a claim, and that only `prepare_claims` calls this.
+fn save(
+  edit tx: Tx,
+  locked: LockedSupplier,
+  quarter: Quarter,
+  standing: Standing,
+  amount: Money,
+) -> Claim {
+  row.required(tx.execute_one<Claim>("""
+    insert into {locked.claims()}
+      (supplier_id, agreement_id, quarter, counted, earning, earned, claimed_before, amount)
+    values ({locked.id}, {standing.agreement.id}, {quarter}, {standing.counted},
+      {standing.earning}, {standing.earned}, {standing.earned - amount}, {amount})
+    returning *
+    """))
 }

@@ -21,6 +21,10 @@ import ./returns
 import ./statements
 import ./suppliers
 
+// The claims on `prepare_claims` therefore cover every claim that's saved.
+claim never uses access.LockedSupplier.claims except [claims.save]
+claim never uses claims.save except [claims.prepare_claims]
+
 fn add_routes(edit router: http.Router<Text>) {
   accounts.add_routes(edit router)
   suppliers.add_routes(edit router)

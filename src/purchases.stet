@@ -52,6 +52,18 @@ pub fn standings(edit tx: Tx, supplier: Int, through: Date?) -> List<Standing> {
   // That's the only table with a return's own date, so the date can't change what's earned.
   claim access.returns never called and access.LockedSupplier.returns never called
 
+  // It's the proved calculation, on this supplier's lines, grouped for these agreements and this
+  // day.
+  claim if succeeds {
+    any agreements.all_with(_, id) returned agreed {
+      id == supplier and any totals(_, same_id, known) returned bought {
+        same_id == supplier
+          and identical(known, groups.distinctions(agreed, through))
+          and identical(result, earnings.standings_through(agreed, bought, through))
+      }
+    }
+  }
+
   agreed = agreements.all_with(edit tx, supplier)
   bought = totals(edit tx, supplier, groups.distinctions(agreed, through))
   earnings.standings_through(agreed, bought, through)
