@@ -51,6 +51,8 @@ pub check Buyer { pub id: Text }
 pub Buyer is verbs.Caller<Text> {
   checks = ["buyer"]
   fn admit(take by: SignedIn<Text>, _given: (), edit _tx: NoDatabase) -> Buyer {
+    claim succeeds == (by.role == Int(Role.buyer))
+
     require_role(by, :buyer)
     Buyer { id: by.id }
   }
@@ -61,6 +63,8 @@ pub check Clerk { pub id: Text }
 pub Clerk is verbs.Caller<Text> {
   checks = ["clerk"]
   fn admit(take by: SignedIn<Text>, _given: (), edit _tx: NoDatabase) -> Clerk {
+    claim succeeds == (by.role == Int(Role.clerk))
+
     require_role(by, :clerk)
     Clerk { id: by.id }
   }
@@ -71,6 +75,8 @@ pub check Manager {}
 pub Manager is verbs.Caller<Text> {
   checks = ["manager"]
   fn admit(take by: SignedIn<Text>, _given: (), edit _tx: NoDatabase) -> Manager {
+    claim succeeds == (by.role == Int(Role.manager))
+
     require_role(by, :manager)
     Manager {}
   }
@@ -101,7 +107,8 @@ pub fn require_supplier(edit tx: Tx, id: Int) {
 }
 
 // ## A supplier's records
-// They can only be written through a LockedSupplier, so the writes to them take turns.
+// They can only be written through a LockedSupplier, so the writes to them take turns. Each table
+// also asks for the role that writes it, so a route that lets in another role doesn't compile.
 
 pub check LockedSupplier { pub id: Int }
 
@@ -124,7 +131,7 @@ pub fn agreements(supplier: Int) -> sql.Rows<Agreements> {
   Agreements.rows().where("supplier_id = {supplier}").read_only()
 }
 
-pub fn LockedSupplier.agreements(self) -> sql.Writable<Agreements, sql.Everyone> {
+pub fn LockedSupplier.agreements(self, _: Buyer) -> sql.Writable<Agreements, sql.Everyone> {
   Agreements.rows().restrict_to("supplier_id = {@id}")
 }
 
@@ -135,7 +142,7 @@ pub fn invoices(supplier: Int) -> sql.Rows<Invoices> {
   Invoices.rows().where("supplier_id = {supplier}").read_only()
 }
 
-pub fn LockedSupplier.invoices(self) -> sql.Writable<Invoices, sql.Everyone> {
+pub fn LockedSupplier.invoices(self, _: Clerk) -> sql.Writable<Invoices, sql.Everyone> {
   Invoices.rows().restrict_to("supplier_id = {@id}")
 }
 
@@ -146,7 +153,7 @@ pub fn invoice_lines(supplier: Int) -> sql.Rows<InvoiceLines> {
   InvoiceLines.rows().where("supplier_id = {supplier}").read_only()
 }
 
-pub fn LockedSupplier.invoice_lines(self) -> sql.Writable<InvoiceLines, sql.Everyone> {
+pub fn LockedSupplier.invoice_lines(self, _: Clerk) -> sql.Writable<InvoiceLines, sql.Everyone> {
   InvoiceLines.rows().restrict_to("supplier_id = {@id}")
 }
 
@@ -157,7 +164,7 @@ pub fn returns(supplier: Int) -> sql.Rows<Returns> {
   Returns.rows().where("supplier_id = {supplier}").read_only()
 }
 
-pub fn LockedSupplier.returns(self) -> sql.Writable<Returns, sql.Everyone> {
+pub fn LockedSupplier.returns(self, _: Clerk) -> sql.Writable<Returns, sql.Everyone> {
   Returns.rows().restrict_to("supplier_id = {@id}")
 }
 
@@ -168,7 +175,7 @@ pub fn return_lines(supplier: Int) -> sql.Rows<ReturnLines> {
   ReturnLines.rows().where("supplier_id = {supplier}").read_only()
 }
 
-pub fn LockedSupplier.return_lines(self) -> sql.Writable<ReturnLines, sql.Everyone> {
+pub fn LockedSupplier.return_lines(self, _: Clerk) -> sql.Writable<ReturnLines, sql.Everyone> {
   ReturnLines.rows().restrict_to("supplier_id = {@id}")
 }
 
@@ -179,7 +186,7 @@ pub fn claims(supplier: Int) -> sql.Rows<Claims> {
   Claims.rows().where("supplier_id = {supplier}").read_only()
 }
 
-pub fn LockedSupplier.claims(self) -> sql.Writable<Claims, sql.Everyone> {
+pub fn LockedSupplier.claims(self, _: Buyer) -> sql.Writable<Claims, sql.Everyone> {
   Claims.rows().restrict_to("supplier_id = {@id}")
 }
 
@@ -190,7 +197,7 @@ pub fn credits(supplier: Int) -> sql.Rows<Credits> {
   Credits.rows().where("supplier_id = {supplier}").read_only()
 }
 
-pub fn LockedSupplier.credits(self) -> sql.Writable<Credits, sql.Everyone> {
+pub fn LockedSupplier.credits(self, _: Clerk) -> sql.Writable<Credits, sql.Everyone> {
   Credits.rows().restrict_to("supplier_id = {@id}")
 }
 
@@ -201,6 +208,6 @@ pub fn credit_lines(supplier: Int) -> sql.Rows<CreditLines> {
   CreditLines.rows().where("supplier_id = {supplier}").read_only()
 }
 
-pub fn LockedSupplier.credit_lines(self) -> sql.Writable<CreditLines, sql.Everyone> {
+pub fn LockedSupplier.credit_lines(self, _: Clerk) -> sql.Writable<CreditLines, sql.Everyone> {
   CreditLines.rows().restrict_to("supplier_id = {@id}")
 }

@@ -46,7 +46,7 @@ fn show_agreement(_: SignedIn<Text>, edit tx: Tx, supplier: Int, id: Int) -> Agr
   error.found(tx.find<Stored>(access.agreements(supplier), id)).agreement()
 }
 
-fn add_agreement(_: Buyer, edit tx: Tx, supplier: Int, new: Terms) -> Created<Added> {
+fn add_agreement(buyer: Buyer, edit tx: Tx, supplier: Int, new: Terms) -> Created<Added> {
   locked = access.lock_supplier(edit tx, supplier)
   others = ids_with(edit tx, supplier)
   if others.size >= terms.max_agreements {
@@ -55,7 +55,7 @@ fn add_agreement(_: Buyer, edit tx: Tx, supplier: Int, new: Terms) -> Created<Ad
 
   check_exclusions(new, others)
   Created(row.required(tx.execute_one<Added>("""
-    insert into {locked.agreements()} (supplier_id, terms) values ({supplier}, {json.AsText(new)})
+    insert into {locked.agreements(buyer)} (supplier_id, terms) values ({supplier}, {json.AsText(new)})
     returning id
     """)))
 }
@@ -64,7 +64,7 @@ fn add_agreement(_: Buyer, edit tx: Tx, supplier: Int, new: Terms) -> Created<Ad
 fn replace_terms(buyer: Buyer, edit tx: Tx, supplier: Int, id: Int, new: Terms) {
   locked = access.lock_supplier(edit tx, supplier)
   check_exclusions(new, ids_with(edit tx, supplier).filter(other => other != id))
-  tx.must_change("update {locked.agreements()} set terms = {json.AsText(new)} where id = {id}")
+  tx.must_change("update {locked.agreements(buyer)} set terms = {json.AsText(new)} where id = {id}")
   tx.log_after_commit("account {buyer.id} changed the terms of agreement {id}")
 }
 
@@ -96,6 +96,6 @@ fn delete_agreement(buyer: Buyer, edit tx: Tx, supplier: Int, id: Int) {
     fail error.conflict("It has claims or credits.", code: "in_use")
   }
 
-  tx.must_change("delete from {locked.agreements()} where id = {id}")
+  tx.must_change("delete from {locked.agreements(buyer)} where id = {id}")
   tx.log_after_commit("account {buyer.id} deleted agreement {id}")
 }

@@ -81,8 +81,8 @@ data Request is Json { quarter: Quarter }
 data Prepared is Json { claims: List<Claim>, total: Money }
 
 // The latest quarter may be prepared again, which only claims what has changed since.
-fn prepare_claims(_: Buyer, edit tx: Tx, supplier: Int, request: Request) -> Prepared {
-  claim before save(_, locked, quarter, _, _) {
+fn prepare_claims(buyer: Buyer, edit tx: Tx, supplier: Int, request: Request) -> Prepared {
+  claim before save(_, _, locked, quarter, _, _) {
     locked.id == supplier and quarter == request.quarter
   }
 
@@ -98,7 +98,7 @@ fn prepare_claims(_: Buyer, edit tx: Tx, supplier: Int, request: Request) -> Pre
   }
 
   // Each claim is what those figures leave to claim, and none that's due is left out.
-  claim before save(_, _, _, standing, amount) {
+  claim before save(_, _, _, _, standing, amount) {
     last all_on returned earlier
       and last purchases.standings returned standings
       and standings.has(standing)
@@ -111,7 +111,7 @@ fn prepare_claims(_: Buyer, edit tx: Tx, supplier: Int, request: Request) -> Pre
       and last purchases.standings returned standings
       and every due in standings {
         left_to_claim(due, earlier) == 0
-          or any save(_, _, _, saved, _) returned _ { identical(saved, due) }
+          or any save(_, _, _, _, saved, _) returned _ { identical(saved, due) }
       }
   }
 
@@ -136,7 +136,7 @@ fn prepare_claims(_: Buyer, edit tx: Tx, supplier: Int, request: Request) -> Pre
   for standing in purchases.standings(edit tx, supplier, last_day) {
     amount = unclaimed(standing, earlier)
     if amount != 0 {
-      claims.push(save(edit tx, locked, request.quarter, standing, amount))
+      claims.push(save(edit tx, buyer, locked, request.quarter, standing, amount))
     }
   }
 
@@ -146,13 +146,14 @@ fn prepare_claims(_: Buyer, edit tx: Tx, supplier: Int, request: Request) -> Pre
 // main.stet claims that nothing else writes a claim, and that only `prepare_claims` calls this.
 fn save(
   edit tx: Tx,
+  buyer: Buyer,
   locked: LockedSupplier,
   quarter: Quarter,
   standing: Standing,
   amount: Money,
 ) -> Claim {
   row.required(tx.execute_one<Claim>("""
-    insert into {locked.claims()}
+    insert into {locked.claims(buyer)}
       (supplier_id, agreement_id, quarter, counted, earning, earned, claimed_before, amount)
     values ({locked.id}, {standing.agreement.id}, {quarter}, {standing.counted},
       {standing.earning}, {standing.earned}, {standing.earned - amount}, {amount})

@@ -58,7 +58,7 @@ data NewCredit is Json { number: Code, date: Day, lines: Lines<Line> }
 data LineRow is Row { supplier_id: Int, credit_id: Int, line: Int, credited: Line }
 
 // The database's rule `credits_in_range` refuses one that takes back more than was credited.
-fn add_credit(_: Clerk, edit tx: Tx, supplier: Int, new: NewCredit) -> Created<Added> {
+fn add_credit(clerk: Clerk, edit tx: Tx, supplier: Int, new: NewCredit) -> Created<Added> {
   locked = access.lock_supplier(edit tx, supplier)
   fields.refuse_future(new.date)
   agreed = agreements.ids_with(edit tx, supplier)
@@ -68,7 +68,7 @@ fn add_credit(_: Clerk, edit tx: Tx, supplier: Int, new: NewCredit) -> Created<A
   }
 
   added = tx.execute_one<Added>("""
-    insert into {locked.credits()} (supplier_id, number, date)
+    insert into {locked.credits(clerk)} (supplier_id, number, date)
     values ({supplier}, {new.number}, {new.date})
     on conflict (supplier_id, number) do nothing returning id
     """)
@@ -78,12 +78,12 @@ fn add_credit(_: Clerk, edit tx: Tx, supplier: Int, new: NewCredit) -> Created<A
     LineRow { supplier_id: supplier, credit_id: added.id, line: at + 1, credited: new.lines[at] }
   })
 
-  _ = tx.insert_all(locked.credit_lines(), rows)
+  _ = tx.insert_all(locked.credit_lines(clerk), rows)
   Created(added)
 }
 
 fn delete_credit(clerk: Clerk, edit tx: Tx, supplier: Int, id: Int) {
   locked = access.lock_supplier(edit tx, supplier)
-  tx.must_change("delete from {locked.credits()} where id = {id}")
+  tx.must_change("delete from {locked.credits(clerk)} where id = {id}")
   tx.log_after_commit("account {clerk.id} deleted credit {id}")
 }

@@ -57,12 +57,12 @@ data NewLine is Json { sku: Code, category: Code, amount: Amount }
 data NewInvoice is Json { number: Code, date: Day, lines: Lines<NewLine> }
 data LineRow is Row { supplier_id: Int, invoice_id: Int, line: Line }
 
-fn add_invoice(_: Clerk, edit tx: Tx, supplier: Int, new: NewInvoice) -> Created<Added> {
+fn add_invoice(clerk: Clerk, edit tx: Tx, supplier: Int, new: NewInvoice) -> Created<Added> {
   locked = access.lock_supplier(edit tx, supplier)
   fields.refuse_future(new.date)
   total: Money = new.lines.sum(line => line.amount)
   added = tx.execute_one<Added>("""
-    insert into {locked.invoices()} (supplier_id, number, date, total)
+    insert into {locked.invoices(clerk)} (supplier_id, number, date, total)
     values ({supplier}, {new.number}, {new.date}, {total})
     on conflict (supplier_id, number) do nothing returning id
     """)
@@ -75,7 +75,7 @@ fn add_invoice(_: Clerk, edit tx: Tx, supplier: Int, new: NewInvoice) -> Created
     LineRow { supplier_id: supplier, invoice_id: added.id, line }
   })
 
-  _ = tx.insert_all(locked.invoice_lines(), rows)
+  _ = tx.insert_all(locked.invoice_lines(clerk), rows)
   Created(added)
 }
 
@@ -87,7 +87,7 @@ fn delete_invoice(clerk: Clerk, edit tx: Tx, supplier: Int, id: Int) {
     fail error.conflict("Delete the invoice's returns first.", code: "in_use")
   }
 
-  tx.must_change("delete from {locked.invoices()} where id = {id}")
+  tx.must_change("delete from {locked.invoices(clerk)} where id = {id}")
   add_to_invoiced(edit tx, locked, -invoice.total)
   tx.log_after_commit("account {clerk.id} deleted invoice {id}")
 }

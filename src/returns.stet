@@ -51,7 +51,7 @@ data NewReturn is Json { number: Code, date: Day, lines: Lines<Line> }
 data LineRow is Row { supplier_id: Int, invoice_id: Int, return_id: Int, line: Line }
 
 fn add_return(
-  _: Clerk,
+  clerk: Clerk,
   edit tx: Tx,
   supplier: Int,
   invoice: Int,
@@ -64,7 +64,7 @@ fn add_return(
 
   fields.refuse_future(new.date)
   added = tx.execute_one<Added>("""
-    insert into {locked.returns()} (supplier_id, invoice_id, number, date)
+    insert into {locked.returns(clerk)} (supplier_id, invoice_id, number, date)
     values ({supplier}, {invoice}, {new.number}, {new.date})
     on conflict (supplier_id, invoice_id, number) do nothing returning id
     """)
@@ -79,8 +79,8 @@ fn add_return(
     LineRow { supplier_id: supplier, invoice_id: invoice, return_id: added.id, line }
   })
 
-  _ = tx.insert_all(locked.return_lines(), rows)
-  recount(edit tx, locked, invoice, new.lines)
+  _ = tx.insert_all(locked.return_lines(clerk), rows)
+  recount(edit tx, clerk, locked, invoice, new.lines)
   Created(added)
 }
 
@@ -104,17 +104,17 @@ fn delete_return(clerk: Clerk, edit tx: Tx, supplier: Int, id: Int) {
   locked = access.lock_supplier(edit tx, supplier)
   heading = error.found(tx.find<Heading>(access.returns(supplier), id))
   lines = tx.execute_all<Line>(
-    "delete from {locked.return_lines()} where return_id = {id} returning line, amount"
+    "delete from {locked.return_lines(clerk)} where return_id = {id} returning line, amount"
   )
 
-  tx.must_change("delete from {locked.returns()} where id = {id}")
-  recount(edit tx, locked, heading.invoice_id, lines)
+  tx.must_change("delete from {locked.returns(clerk)} where id = {id}")
+  recount(edit tx, clerk, locked, heading.invoice_id, lines)
   tx.log_after_commit("account {clerk.id} deleted return {id}")
 }
 
-fn recount(edit tx: Tx, locked: LockedSupplier, invoice: Int, changed: [Line]) {
+fn recount(edit tx: Tx, clerk: Clerk, locked: LockedSupplier, invoice: Int, changed: [Line]) {
   tx.execute("""
-    update {locked.invoice_lines()} set returned = (
+    update {locked.invoice_lines(clerk)} set returned = (
       select coalesce(sum(return_line.amount), 0) from {access.return_lines(locked.id)}
       where return_line.invoice_id = {invoice} and return_line.line = invoice_line.line)
     where invoice_id = {invoice} and line = any({changed.map(line => line.line)})
