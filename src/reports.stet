@@ -11,7 +11,7 @@ import ./fields { Paging }
 import ./matching { Balance }
 import ./money { Money }
 import ./purchases
-import ./statements { Progress }
+import ./statements { Position, Progress }
 import ./suppliers { Supplier }
 
 pub fn add_routes(edit router: http.Router<Text>) {
@@ -31,12 +31,18 @@ data Debts is Json {
 
 fn report_unpaid(_: Manager, edit tx: Tx, paging: Paging) -> Page<Debts> {
   page = tx.page<Supplier>(access.suppliers(), "id", paging.page())
-  Page { items: page.items.map(supplier => debts_of(edit tx, supplier)), next: page.next }
+  items = page.items.map(supplier => debts_of(supplier, statements.positions(edit tx, supplier.id)))
+  Page { items, next: page.next }
 }
 
-fn debts_of(edit tx: Tx, supplier: Supplier) -> Debts {
+fn debts_of(supplier: Supplier, positions: [Position]) -> Debts {
+  claim result.unpaid == positions.sum(one => max(one.standing.earned - one.credited, 0))
+  claim result.overpaid == positions.sum(one => max(one.credited - one.standing.earned, 0))
+  claim result.agreements.map(listed => listed.agreement_id)
+    == positions.filter(one => not is_settled(one)).map(one => one.standing.agreement.id)
+
   var debts = Debts { supplier, unpaid: 0, overpaid: 0, agreements: [] }
-  for position in statements.positions(edit tx, supplier.id) {
+  for position in positions {
     (agreement, balance) = (position.standing.agreement, position.balance())
     if balance.earned == balance.credited and balance.unclaimed == 0 { continue }
     debts.unpaid += balance.unpaid
@@ -49,6 +55,11 @@ fn debts_of(edit tx: Tx, supplier: Supplier) -> Debts {
   }
 
   debts
+}
+
+spec fn is_settled(position: Position) -> Bool {
+  position.standing.earned == position.credited
+    and position.claims.sum(one => one.amount.units) == position.credited.units
 }
 
 data Target is Json {

@@ -29,6 +29,18 @@ test "the unpaid report has each agreement that isn't settled, and doesn't net t
   })
 }
 
+test "an agreement that's paid in full stays on the unpaid report until it has been claimed" {
+  with_server(() => {
+    acme = Office.open()
+    id = acme.agree(agreement())
+    _ = acme.buy("a", "2026-06-01", [("pumps", 1000)])
+    _ = acme.receive("c", [(id, 20)])
+    expect acme.manager.get("/reports/unpaid").json_at("items.0.agreements.0.unclaimed") == "20.00"
+    _ = acme.prepare("2026-Q2")
+    expect acme.manager.get("/reports/unpaid").int_at("items.0.agreements.size") == 0
+  })
+}
+
 test "the tiers report has the distance to the next tier of each agreement that hasn't ended" {
   with_server(() => {
     acme = Office.open()

@@ -45,6 +45,9 @@ pub fn positions(edit tx: Tx, supplier: Int) -> List<Position> {
 }
 
 pub fn Position.balance(self) -> Balance {
+  claim result.earned == @standing.earned and result.credited == @credited
+  claim result.claimed == @claims.sum(one => one.amount)
+
   matching.balance(@standing.earned, @claims.sum(one => one.amount), @credited)
 }
 
