@@ -1,4 +1,5 @@
 import keys
+import tasks
 import server/scenarios
 import ./office { Office, agreement, with_server }
 
@@ -23,11 +24,16 @@ test "a buyer enters an agreement, corrects it and deletes it" {
 test "terms that make no sense are refused" {
   with_server(() => {
     acme = Office.open()
+    too_many_tiers = List.filled_by(21, at => "\{\"threshold\":{at},\"percent\":1}")
+    too_many_codes = json.encode(List.filled_by(501, at => "p{at}"))
     for terms in [
       agreement().replace("2026-12-31", "2025-12-31"),
       agreement().replace(`"earns":{},`, ""),
       agreement(earns: `{"only":{"category":["pumps"]}}`),
+      agreement(earns: "\{\"only\":\{\"skus\":{too_many_codes}}}"),
       agreement(tiers: "[]"),
+      agreement(tiers: "[{too_many_tiers.join(",")}]"),
+      agreement(tiers: `[{"threshold":1,"percent":0}]`),
       agreement(tiers: `[{"threshold":-1,"percent":2}]`),
       agreement(tiers: `[{"threshold":1.001,"percent":2}]`),
       agreement(tiers: `[{"threshold":1,"percent":100.001}]`),
@@ -48,6 +54,24 @@ test "an agreement can only exclude another with the same supplier, which then h
 
     _ = acme.agree(agreement(excludes: [first]))
     expect acme.buyer.delete(path).status() == 409
+  })
+}
+
+// No constraint of the database covers this, so it rests on the supplier's lock.
+test "an agreement isn't deleted just as another comes to exclude it" {
+  with_server(() => {
+    acme = Office.open()
+    id = acme.agree(agreement())
+    deletes_at = each(0, 1)
+    statuses = tasks.map_index(2, i => {
+      if i == deletes_at {
+        return acme.buyer.delete(acme.path("/agreements/{id}")).status()
+      }
+
+      acme.buyer.post(acme.path("/agreements"), agreement(excludes: [id])).status()
+    })
+
+    expect statuses.sorted() == if statuses[deletes_at] == 204 { [204, 400] } else { [201, 409] }
   })
 }
 

@@ -1,6 +1,6 @@
 import keys
 import tasks
-import server/scenarios
+import server/scenarios { move_clock }
 import server/test_db
 import ./office { Office, agreement, database_refuses, invoice, with_server }
 
@@ -65,6 +65,16 @@ test "a quarter is prepared once it has ended, and again until a later one is" {
     expect acme.prepare("2026-Q1").json_at("total") == "2.00"
     expect acme.prepare("2026-Q2").json_at("total") == "0.00"
     expect acme.prepare("2026-Q1").text_at("code") == "quarter_passed"
+  })
+}
+
+test "a quarter can't be prepared until its last day is over" {
+  with_server(() => {
+    acme = Office.open()
+    move_clock(30 * 24h + 14h)  // to 23:00 on the 31st of March
+    expect acme.prepare("2027-Q1").text_at("code") == "quarter_open"
+    move_clock(1h)
+    expect acme.prepare("2027-Q1").status() == 200
   })
 }
 

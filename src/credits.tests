@@ -32,6 +32,17 @@ test "a credit has to be for something, under an agreement with its own supplier
   })
 }
 
+test "a credit is only found under its own supplier" {
+  with_server(() => {
+    acme = Office.open()
+    path = "/credits/{acme.receive("c", [(acme.agree(agreement()), 10)])}"
+    bolt = acme.with_supplier("bolt")
+    expect bolt.get(path).status() == 404 and bolt.get("/credits").int_at("items.size") == 0
+    expect bolt.clerk.delete(bolt.path(path)).status() == 404
+    expect acme.get(path).status() == 200
+  })
+}
+
 test "a supplier can't take back more than it credited, even in notes that arrive at once" {
   with_server(() => {
     acme = Office.open()

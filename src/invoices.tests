@@ -41,12 +41,14 @@ test "when two clerks enter one invoice at once, it's only saved once" {
   })
 }
 
-test "an invoice needs lines that aren't negative, and a date that has come somewhere" {
+test "an invoice needs lines within the limits, and a date that has come somewhere" {
   with_server(() => {
     acme = Office.open()
     for body in [
       invoice("a", "2026-02-01", []),
+      invoice("a", "2026-02-01", List.filled(5001, ("pumps", Money.units(1)))),
       invoice("a", "2026-02-01", [("pumps", -0.01)]),
+      invoice("a", "2026-02-01", [("pumps", 1_000_000_000_000)]),
       invoice("a", "2026-02-01", [(" ", 1)]),
       invoice("a", "2026-02-30", [("pumps", 1)]),
       invoice("a", "0000-01-01", [("pumps", 1)]),

@@ -46,6 +46,18 @@ test "a return has to fit its invoice, and is only entered once" {
   })
 }
 
+test "a return is only found under its own supplier" {
+  with_server(() => {
+    acme = Office.open()
+    bought = acme.buy("a", "2026-02-01", [("pumps", 100)])
+    path = "/returns/{acme.send_back(bought, "r", "2026-03-01", [(1, 60)])}"
+    bolt = acme.with_supplier("bolt")
+    expect bolt.get(path).status() == 404 and bolt.get("/invoices/{bought}/returns").status() == 404
+    expect bolt.clerk.delete(bolt.path(path)).status() == 404
+    expect acme.get(path).status() == 200
+  })
+}
+
 test "returns that are entered at once can't take back more than was bought" {
   with_server(() => {
     acme = Office.open()
