@@ -76,25 +76,52 @@ A write that's sent again with the same `Idempotency-Key` header gets its first 
   it's given) says which of them comes first.
 
 ## What's proved, checked and tested
-**Proved, for every input,** of the calculations:
+**Proved, for every input.** A proof covers the calls that return, and can't see what a SQL statement
+does. So each starts from the rows that were read, and stops at the values that are sent to be saved.
+- A line counts, or is eligible, just when it's in the agreement's period and scope. An agreement's
+  totals are the sums of the lines that count and that earn, each less what was returned of it.
+- A return comes off what counts, in full, under just the agreements that count its purchase. The
+  calculation never reads the table that has a return's own date.
 - The tier reached and the distance to the next are right. A rebate is the exact amount rounded to
   the nearest cent, is nothing below the first threshold, and is never more than the lines that earn.
 - A line never earns under two agreements that exclude each other. An eligible line earns under an
-  agreement that has reached a tier, unless it earns under one that's ranked ahead and clashes.
-- An agreement's totals are the sums of the lines that count and that earn. Whether a line is in a
-  period or a scope is only tested.
-- The amount to claim is what's earned, less the earlier claims under that agreement.
+  agreement that has reached a tier, unless it earns under one that's ranked ahead and clashes. Its
+  verdict has the right reason, and `lost_to` names the first agreement that took it.
+- Lines that src/groups.stet puts in one group are alike to every agreement, and are on the same side
+  of a quarter's end. Adding them up changes neither what counts nor what earns.
+- Each claim that's saved is what was earned on the purchases up to its quarter's last day, less that
+  agreement's earlier claims, all read after its supplier was locked. When a quarter is prepared, no
+  agreement with something to claim or give back is left out. No other code writes a claim.
 - Matching loses no credit and uses none twice, and what's outstanding is what was claimed less
-  what was credited, or else zero. That the oldest claims go first is only tested.
+  what was credited, or else zero. Negative claims, and then credits, go to the oldest claims first.
+- For each supplier, the unpaid report lists just the agreements that aren't settled, and adds up
+  what's unpaid and what's overpaid separately.
+- A route for buyers, clerks or managers lets in just the callers who signed in with that role. Code
+  can't write agreements or claims without a buyer, or invoices, returns or credits without a clerk.
 
-**Checked by the database on every write:** an agreement's claims add up to what the newest says was
-earned, and no claim is changed or deleted. A line's returns add up to no more than the line. No
-invoice, return or credit number is repeated.
+**Checked by the database on every write:**
+- An agreement's claims add up to what the newest says was earned, and no claim is changed or deleted.
+  The database doesn't work that figure out again from the lines.
+- A line's `returned` is the sum of its returns, and is no more than the line. A return's lines are
+  all on the invoice that it was entered against.
+- An invoice's total is the sum of its lines. What a supplier has invoiced equals a tally of its
+  invoices that a trigger keeps.
+- An agreement's credits never add up to less than zero, and no invoice, return or credit number is
+  repeated.
 
-**Only tested:** the SQL that feeds the calculations and saves their answers, including that a
-return reduces its purchase's period and that a claim stops at its quarter's end; the reports; and
-the roles. The tests compare the whole server with a plain model, send requests at the same time,
-inject faults, and send the largest documents through two copies of the built program.
+**Only tested:**
+- The SQL. That includes that it reads all of a supplier's agreements, lines, claims and credits, gives
+  a line its invoice's date, groups the lines as src/groups.stet says, and saves each figure in the
+  right column.
+- Which quarters may be prepared, and the other refusals and limits.
+- That a statement or a report gives each agreement its own claims and credits and shows the proved
+  figures, which lines `…/lines` lists, and which agreements the tiers report does.
+- Signing in, and that the reports are routes for managers and the accounts for admins.
+- That writes other than claims lock their supplier before they read.
+
+The tests compare the whole server with a plain model, over random years in which two suppliers'
+records are entered, corrected and deleted. They also send requests at the same time, inject faults,
+and send the largest documents through two copies of the built program.
 
 Nothing is cached. On four cores, a claim or a statement for a supplier with a million lines took
 about a second, and a report on 100 suppliers with two million lines took four.
