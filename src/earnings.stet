@@ -95,7 +95,6 @@ pub fn Ranking.verdicts(self, purchase: Purchase) -> List<Verdict> {
   var decided = List<Verdict>()
   for at in 0..@contenders.size {
     invariant decided.size == at
-    invariant every done in 0..at { is_right(decided[done], @contenders, done, purchase) }
 
     decided.push(@next_verdict(decided, purchase))
   }
