@@ -86,3 +86,18 @@ test "an agreement is only found under its own supplier" {
     expect acme.buyer.post("/suppliers/99/agreements", agreement()).status() == 404
   })
 }
+
+// The capital of a dotless i is a plain I, which then joins the accent after it.
+test "an agreement names the same goods once it's saved, and doesn't stop the reports" {
+  with_server(() => {
+    acme = Office.open()
+    id = acme.agree(agreement(earns: `{"except":{"categories":["\u0131\u0301"]}}`))
+    _ = acme.buy("a", "2026-02-01", [("pumps", 1000), ("\u{131}\u{301}", 500)])
+    twice = agreement(earns: `{"except":{"categories":["\u0131\u0301","\u00ed"]}}`)
+    entered = acme.buyer.post(acme.with_supplier("bolt").path("/agreements"), twice)
+
+    expect acme.manager.get("/reports/{each("unpaid", "tiers")}").status() == 200
+    expect acme.get("/agreements/{id}/statement").json_at("earned") == "20.00"
+    expect entered.text_at("field") == "earns.except.categories[1]"
+  })
+}
