@@ -55,3 +55,17 @@ expect Code.read("x".repeat(64)) is not none and Code.read("x".repeat(65)) is no
 test "a code that's saved reads back the same" (text: Text) {
   if Code.read(text) is some(code) { expect Code.read("{code}") == code }
 }
+
+// An agreement's codes are saved as JSON. Random text seldom has a letter and then an accent.
+test "every letter, with any accent after it, is the same code when it's read back from JSON" {
+  set_time_limit(120s)
+  for point in 0..0x2_0000 {
+    letter = Char.of(u32(point)) else continue
+    if not unicode.is_lower(letter) and unicode.lower_char(letter) == letter { continue }
+    for mark in 0x300..0x370 {
+      accent = Char.of(u32(mark)) else panic("that's a character")
+      code = Code.read("{letter}{accent}") else panic("that's a code")
+      expect json.decode<Code>(json.encode(code)) == code
+    }
+  }
+}
