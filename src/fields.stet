@@ -21,12 +21,16 @@ pub Code is FromText {
   misfit = "needs 1 to 64 characters"
 
   fn read(text: Str) -> Code? {
-    spelling = unicode.upper(unicode.name_key(text))
+    // Saved terms are read by this too, so it has to leave its own result alone. One pass doesn't,
+    // since the capital of a dotless i can join an accent that the small letter couldn't.
+    spelling = in_capitals(in_capitals(text))
     if 1 <= spelling.char_count() <= 64 { Code { spelling } } else { none }
   }
 
   fn read_saved(text: Str) -> Code? { Code { spelling: text } }
 }
+
+fn in_capitals(text: Str) -> Text { unicode.upper(unicode.name_key(text)) }
 
 // Postgres has no year 0.
 pub type Day = Date where it.year >= 1, "must be in the year 1 or later"
