@@ -1,50 +1,11 @@
 #!/usr/bin/env python3
 """Sends the largest documents and the most agreements through two copies of the built server."""
-import json, os, subprocess, sys, time, urllib.error, urllib.request
+import os
 from concurrent.futures import ThreadPoolExecutor
-from decimal import Decimal
+from service import PORTS, add, call, hire, two_servers
 
-ADMIN = "the-admin-token-of-this-script"
-PORTS = [int(os.environ["PORT"]), int(os.environ["PORT"]) + 1]
 LINES, AGREEMENTS, CODES, TIERS = 5000, 200, 500, 20
 INVOICES = int(os.environ.get("INVOICES", 4))
-
-
-def call(token, method, path, body=None, status=200, port=PORTS[0]):
-    request = urllib.request.Request(
-        f"http://127.0.0.1:{port}{path}",
-        method=method,
-        data=None if body is None else json.dumps(body).encode(),
-        headers={"authorization": f"Bearer {token}", "content-type": "application/json"},
-    )
-    began = time.monotonic()
-    try:
-        reply = urllib.request.urlopen(request, timeout=120)
-    except urllib.error.HTTPError as refusal:
-        reply = refusal
-    text = reply.read()
-    if (took := time.monotonic() - began) > 0.5:
-        print(f"{took:.1f} s: {method} {path}", flush=True)
-    assert reply.status == status, (method, path, reply.status, text[:300])
-    return json.loads(text, parse_float=Decimal) if text else None
-
-
-def add(token, path, body):
-    return call(token, "POST", path, body, 201)["id"]
-
-
-def hire(role):
-    account = add(ADMIN, "/accounts", {"name": role, "role": role})
-    return call(ADMIN, "POST", f"/accounts/{account}/token", status=201)["token"]
-
-
-def wait_until_up(port):
-    for _ in range(300):
-        try:
-            return urllib.request.urlopen(f"http://127.0.0.1:{port}/healthz", timeout=5).close()
-        except OSError:
-            time.sleep(0.1)
-    sys.exit("the server didn't start")
 
 
 def code(kind, number):
@@ -111,15 +72,5 @@ def run():
     call(buyer, "DELETE", f"{acme}/agreements/{ids[-1]}", status=204)
 
 
-servers = [
-    subprocess.Popen([os.environ["PROGRAM"]], env={**os.environ, "PORT": str(port), "ADMIN_TOKEN": ADMIN})
-    for port in PORTS
-]
-try:
-    for port in PORTS:
-        wait_until_up(port)
+with two_servers():
     run()
-finally:
-    for server in servers:
-        server.terminate()
-        server.wait()
