@@ -91,3 +91,35 @@ test "the query has one group for each key, with the sums of the lines that have
     }
   })
 }
+
+// Postgres picks a plan by its settings and by statistics that may be stale. If any plan went
+// through the codes for each line, this would take a billion steps.
+test "the query is quick with the most codes that agreements can name, whatever the plan" {
+  set_time_limit(120s)
+  most = Set.of(List.filled_by(terms.max_agreements * 4 * 500, at => code("{at}")))
+  year = [day("2026-01-01"), day("2026-12-31")]
+  known = Distinctions { starts: [year[0]], ends: [year[1]], skus: most, categories: most }
+  plan = each("force_custom_plan", "force_generic_plan")
+  with_server(() => {
+    acme = Office.open()
+    _ = acme.buy("a", "2026-02-01", List.filled(2500, ("pumps", Money.units(100))))
+    with db.Pool = db.new_pool(), db.Db = test_db.of_scene() {
+      found = db.snapshot(tx => {
+        for (name, value) in [
+          ("plan_cache_mode", plan),
+          ("work_mem", "64kB"),
+          ("enable_hashjoin", "off"),
+          ("enable_mergejoin", "off"),
+          ("enable_memoize", "off"),
+          ("statement_timeout", "20s"),
+        ] {
+          _ = tx.one<Text?>("select set_config({name}, {value}, true)")
+        }
+
+        totals(edit tx, acme.supplier, known)
+      })
+
+      expect found.size == 1 and found[0].amount == 2500
+    }
+  })
+}
