@@ -1,10 +1,12 @@
 // Reads what was bought from a supplier, in the form that earnings.stet works on.
+import json
 import sql { Row }
 import time { Date }
 import server/db { Tx }
 import ./access
 import ./agreements
 import ./earnings { Ranking, Standing }
+import ./fields { Code }
 import ./groups { Distinctions }
 import ./terms { Purchase }
 
@@ -26,7 +28,6 @@ fn totals(edit tx: Tx, supplier: Int, known: Distinctions) -> List<Purchase> {
   Distinctions { starts, ends, skus, categories } = known
   if starts.is_empty() { return [] }  // There are no agreements.
 
-  // Postgres hashes these subqueries, whereas `= any` may search the whole array for every line.
   tx.all<Purchase>("""
     select min(date) as date, min(sku) as sku, min(category) as category,
       sum(amount) as amount, sum(returned) as returned
@@ -34,10 +35,14 @@ fn totals(edit tx: Tx, supplier: Int, known: Distinctions) -> List<Purchase> {
     group by
       width_bucket(date, {starts}::date[]),
       width_bucket(date - 1, {ends}::date[]),
-      case when sku in (select unnest({skus}::text[])) then sku end,
-      case when category in (select unnest({categories}::text[])) then category end
+      case when {as_keys(skus)}::jsonb ? sku then sku end,
+      case when {as_keys(categories)}::jsonb ? category then category end
     """)
 }
+
+// Postgres finds an object's key by a binary search, whatever plan it picks. With an array, a
+// subquery or a join, it may go through all of the codes for every line.
+fn as_keys(codes: Set<Code>) -> Text { json.encode(Map.of(codes.keys(), code => (code, true))) }
 
 pub fn ranking(edit tx: Tx, supplier: Int, through: Date?) -> Ranking {
   claim access.returns never called and access.LockedSupplier.returns never called
