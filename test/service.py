@@ -35,6 +35,33 @@ def hire(role):
     return call(ADMIN, "POST", f"/accounts/{account}/token", status=201)["token"]
 
 
+def add_costly_supplier(buyer, clerk, invoices):
+    """Returns the path of a supplier whose rebates take long to work out, and an agreement's path.
+
+    No two of its lines can be added together. Each of 200 agreements earns 100 on each invoice.
+    """
+    supplier = f"/suppliers/{add(buyer, '/suppliers', {'code': 'costly', 'name': 'Costly'})}"
+    codes = [f"{n}".rjust(64, "X") for n in range(520)]
+    scope = {
+        "only": {"skus": codes[:500], "categories": codes[:500]},
+        "except": {"skus": codes[500:], "categories": codes[500:]},
+    }
+    for _ in range(200):
+        agreement = add(buyer, f"{supplier}/agreements", {
+            "name": "Deal", "starts_on": "2025-01-01", "ends_on": "9999-12-31", "basis": "everything",
+            "tiers": [{"threshold": 0, "percent": 2}], "counts": scope, "earns": scope,
+        })
+
+    for n in range(invoices):
+        lines = [
+            {"sku": codes[at % 500], "category": codes[at // 500], "amount": 1}
+            for at in range(n * 5000, (n + 1) * 5000)
+        ]
+        add(clerk, f"{supplier}/invoices", {"number": f"{n}", "date": "2025-02-01", "lines": lines})
+
+    return supplier, f"{supplier}/agreements/{agreement}"
+
+
 def wait_until_up(port):
     for _ in range(300):
         try:
