@@ -25,6 +25,9 @@ import ./suppliers
 claim never uses access.LockedSupplier.claims except [claims.save]
 claim never uses claims.save except [claims.prepare_claims]
 
+// For a request that works out rebates.
+const time_limit = 60s
+
 fn add_routes(edit router: http.Router<Text>) {
   accounts.add_routes(edit router)
   suppliers.add_routes(edit router)
@@ -33,7 +36,7 @@ fn add_routes(edit router: http.Router<Text>) {
   credits.add_routes(edit router)
 
   // These read all of a supplier's agreements, and most of them add up all of its purchases.
-  router.with(http.Options { cpu: 30s, time_limit: 60s, memory: 1 << 30 }, group => {
+  router.with(http.Options { cpu: 30s, time_limit, memory: 1 << 30 }, group => {
     agreements.add_routes(edit group)
     statements.add_routes(edit group)
     claims.add_routes(edit group)
@@ -61,6 +64,9 @@ fn main() {
   // Every write to a supplier's records locks that supplier first (access.stet), so what a handler
   // has checked is still true when it commits.
   var opened = db.open_from_settings(db.all_read_committed())
+
+  // A transaction is idle while its rebates are worked out, and Postgres mustn't end it for that.
+  opened.idle_transaction_timeout = time_limit
   opened.migrate<database.Migrations>()
 
   // Up to four cores serve requests. They share what's created above, and the database's
