@@ -1,5 +1,6 @@
 // Reads what was bought from a supplier, in the form that earnings.stet works on.
 import json
+import serving
 import sql { Row }
 import time { Date }
 import server/db { Tx }
@@ -49,7 +50,7 @@ pub fn ranking(edit tx: Tx, supplier: Int, through: Date?) -> Ranking {
 
   agreed = agreements.all_with(edit tx, supplier)
   bought = totals(edit tx, supplier, groups.distinctions(agreed, through))
-  earnings.rank(agreed, earnings.bought_by(bought, through))
+  serving.yielding(() => earnings.rank(agreed, earnings.bought_by(bought, through)))
 }
 
 // What each of the supplier's agreements has earned, in the order that they were entered.
@@ -72,4 +73,23 @@ pub fn standings(edit tx: Tx, supplier: Int, through: Date?) -> List<Standing> {
   agreed = agreements.all_with(edit tx, supplier)
   bought = totals(edit tx, supplier, groups.distinctions(agreed, through))
   earnings.standings_through(agreed, bought, through)
+}
+
+// The same for all that has been entered, worked out while this core serves other requests. Only a
+// route that reads is allowed to wait for that.
+pub fn standings_now(edit tx: Tx, supplier: Int) -> List<Standing> {
+  claim access.returns never called and access.LockedSupplier.returns never called
+  claim if succeeds {
+    any agreements.all_with(_, id) returned agreed {
+      id == supplier and any totals(_, same_id, known) returned bought {
+        same_id == supplier
+          and identical(known, groups.distinctions(agreed, none))
+          and identical(result, earnings.standings_through(agreed, bought, none))
+      }
+    }
+  }
+
+  agreed = agreements.all_with(edit tx, supplier)
+  bought = totals(edit tx, supplier, groups.distinctions(agreed, none))
+  serving.yielding(() => earnings.standings_through(agreed, bought, none))
 }

@@ -37,7 +37,7 @@ pub data Position { standing: Standing, claims: List<Claim>, credited: Total }
 
 pub fn positions(edit tx: Tx, supplier: Int) -> List<Position> {
   (prepared, credited) = (claims.all_on(edit tx, supplier), credits.totals(edit tx, supplier))
-  purchases.standings(edit tx, supplier, none).map(standing => Position {
+  purchases.standings_now(edit tx, supplier).map(standing => Position {
     claims: prepared.filter(one => one.agreement_id == standing.agreement.id),
     credited: credited.get(standing.agreement.id) else 0,
     standing,
