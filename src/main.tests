@@ -22,6 +22,13 @@ test "only an admin hands out tokens, and a replaced or revoked one stops workin
   })
 }
 
+test "the first admin's token is a setting, so no request can replace or revoke it" {
+  with_server(() => {
+    expect admin().delete("/accounts/1/token").status() == 409
+    expect admin().post("/accounts/1/token", "").text_at("code") == "token_is_a_setting"
+  })
+}
+
 test "every role can read a supplier's records, and so can an admin" {
   with_server(() => {
     acme = Office.open()
