@@ -198,5 +198,12 @@ pub Migrations is db.Schema {
           references goods_return (id, supplier_id, invoice_id)
         """,
     ),
+    db.step(
+      "first_admin_has_one_token",
+      """
+        update account set token_hash = null where id = 1;
+        alter table account add check (id <> 1 or token_hash is null)
+        """,
+    ),
   ]
 }

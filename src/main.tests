@@ -1,7 +1,9 @@
 // Scenes about the server as a whole. Those about one kind of record are beside its module.
+import sql
 import server/access_test { Customer }
+import server/db { Schema }
 import server/request_search
-import server/scenarios { anonymous }
+import server/scenarios { anonymous, as_user }
 import server/test_db
 import ./office { Office, admin, agreement, hire, invoice, with_server }
 
@@ -26,6 +28,24 @@ test "the first admin's token is a setting, so no request can replace or revoke 
   with_server(() => {
     expect admin().delete("/accounts/1/token").status() == 409
     expect admin().post("/accounts/1/token", "").text_at("code") == "token_is_a_setting"
+  })
+}
+
+test "no stored token signs in as the first admin, even one that an older build handed out" {
+  inserts: [Sql; 1] = [
+    """
+      insert into account (name, role) values ('second', 'admin');
+      update account set token_hash = sha256(convert_to(name, 'utf8'))
+      """,
+  ]
+
+  test_db.run(main, database.Migrations.steps[..14], inserts: inserts, () => {
+    for (token, status) in [("admin", 401), ("second", 200)] {
+      caller = as_user(token).with_header("authorization", "Bearer {token}")
+      expect caller.get("/accounts").status() == status
+    }
+
+    expect office.database_refuses("update account set token_hash = 'x' where id = 1")
   })
 }
 
