@@ -15,8 +15,8 @@ import ./statements { Position, Progress }
 import ./suppliers { Supplier }
 
 pub fn add_routes(edit router: http.Router<Text>) {
-  router.query("GET /reports/unpaid", report_unpaid)
-  router.query("GET /reports/tiers", report_tiers)
+  router.read("GET /reports/unpaid", report_unpaid)
+  router.read("GET /reports/tiers", report_tiers)
 }
 
 data Unsettled is Json { agreement_id: Int, name: Text, balance: format.Flat<Balance> }
@@ -29,10 +29,13 @@ data Debts is Json {
   agreements: List<Unsettled>,
 }
 
-fn report_unpaid(_: Manager, edit tx: Tx, paging: Paging) -> Page<Debts> {
-  page = tx.page<Supplier>(access.suppliers(), "id", paging.page())
-  items = page.items.map(supplier => debts_of(supplier, statements.positions(edit tx, supplier.id)))
-  Page { items, next: page.next }
+fn report_unpaid(_: Manager, paging: Paging) -> Page<Debts> {
+  statements.in_turn(tx => {
+    page = tx.page<Supplier>(access.suppliers(), "id", paging.page())
+    items =
+      page.items.map(supplier => debts_of(supplier, statements.positions(edit tx, supplier.id)))
+    Page { items, next: page.next }
+  })
 }
 
 fn debts_of(supplier: Supplier, positions: [Position]) -> Debts {
@@ -71,13 +74,15 @@ data Target is Json {
 
 data Targets is Json { supplier: Supplier, agreements: List<Target> }
 
-fn report_tiers(_: Manager, edit tx: Tx, paging: Paging) -> Page<Targets> {
-  today = time.date(Clock.now())
-  page = tx.page<Supplier>(access.suppliers(), "id", paging.page())
-  Page {
-    items: page.items.map(supplier => targets_with(edit tx, supplier, today)),
-    next: page.next,
-  }
+fn report_tiers(_: Manager, paging: Paging) -> Page<Targets> {
+  statements.in_turn(tx => {
+    today = time.date(Clock.now())
+    page = tx.page<Supplier>(access.suppliers(), "id", paging.page())
+    Page {
+      items: page.items.map(supplier => targets_with(edit tx, supplier, today)),
+      next: page.next,
+    }
+  })
 }
 
 // Once an agreement has ended, buying more can't bring its next tier closer.

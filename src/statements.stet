@@ -6,6 +6,7 @@ import time { Date }
 import server/db { Page, Tx }
 import server/http { SignedIn }
 import server/owned
+import server/slots
 import server/verbs { Verbs }
 import ./claims { Claim }
 import ./credits
@@ -17,8 +18,15 @@ import ./purchases
 import ./tiers { NextTier, Tier }
 
 pub fn add_routes(edit router: http.Router<Text>) {
-  router.query("GET /suppliers/:supplier/agreements/:id/statement", show_statement)
-  router.query("GET /suppliers/:supplier/agreements/:id/lines", list_lines)
+  router.read("GET /suppliers/:supplier/agreements/:id/statement", show_statement)
+  router.read("GET /suppliers/:supplier/agreements/:id/lines", list_lines)
+}
+
+// A read that works out rebates may keep its connection for many seconds. So they get half of the
+// server's sixteen, and any more wait without one.
+pub fn in_turn<R: Owned>(work: fn(edit Tx) -> R fails error.Error) -> R {
+  slots.run_when_free("rebates", () => 8, 50s, () => db.snapshot(work))
+    else fail error.unavailable(code: "busy")
 }
 
 pub data Progress { counted: Money, tier: Tier?, next_tier: NextTier? }
@@ -61,8 +69,8 @@ data Statement is Json {
   unmatched_credit: Money,
 }
 
-fn show_statement(_: SignedIn<Text>, edit tx: Tx, supplier: Int, id: Int) -> Statement {
-  all = positions(edit tx, supplier)
+fn show_statement(_: SignedIn<Text>, supplier: Int, id: Int) -> Statement {
+  all = in_turn(tx => positions(edit tx, supplier))
   position = error.found(all.first_where(one => one.standing.agreement.id == id))
   matched = matching.match_credits(position.claims.map(one => one.amount), position.credited)
   Statement {
@@ -94,18 +102,27 @@ data Cutoff is http.Query { through: Day? = none }
 // Lists the lines that were bought in the agreement's period.
 fn list_lines(
   _: SignedIn<Text>,
-  edit tx: Tx,
   supplier: Int,
   id: Int,
   cutoff: Cutoff,
   paging: owned.Wanted<5000>,
 ) -> Page<DecidedLine> {
-  ranking = purchases.ranking(edit tx, supplier, cutoff.through)
+  in_turn(tx => decide_lines(edit tx, supplier, id, cutoff.through, paging.page()))
+}
+
+fn decide_lines(
+  edit tx: Tx,
+  supplier: Int,
+  id: Int,
+  through: Date?,
+  wanted: db.PageRequest,
+) -> Page<DecidedLine> {
+  ranking = purchases.ranking(edit tx, supplier, through)
   at = error.found(ranking.contenders.find_where(contender => contender.agreement.id == id))
   agreed = ranking.contenders[at].agreement.terms
-  last = min(agreed.ends_on, cutoff.through else agreed.ends_on)
+  last = min(agreed.ends_on, through else agreed.ends_on)
   rows = purchases.lines(supplier).where("date between {agreed.starts_on} and {last}")
-  page = tx.page<purchases.Line>(rows, "invoice_id, line", paging.page())
+  page = tx.page<purchases.Line>(rows, "invoice_id, line", wanted)
   items = page.items.map(line => DecidedLine {
     invoice_id: line.invoice_id,
     line: line.line,
