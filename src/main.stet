@@ -25,6 +25,27 @@ import ./suppliers
 claim never uses access.LockedSupplier.claims except [claims.save]
 claim never uses claims.save except [claims.prepare_claims]
 
+// A write reads none of a supplier's records until it has the lock.
+claim before access.lock_supplier(_, _) inside agreements.add_agreement,
+    agreements.replace_terms,
+    agreements.delete_agreement,
+    invoices.add_invoice,
+    invoices.delete_invoice,
+    returns.add_return,
+    returns.delete_return,
+    credits.add_credit,
+    credits.delete_credit,
+    claims.prepare_claims {
+  access.agreements never called
+    and access.invoices never called
+    and access.invoice_lines never called
+    and access.returns never called
+    and access.return_lines never called
+    and access.claims never called
+    and access.credits never called
+    and access.credit_lines never called
+}
+
 // For a request that works out rebates.
 const time_limit = 60s
 
