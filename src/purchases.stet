@@ -47,6 +47,15 @@ fn as_keys(codes: Set<Code>) -> Text { json.encode(Map.of(codes.keys(), code => 
 
 pub fn ranking(edit tx: Tx, supplier: Int, through: Date?) -> Ranking {
   claim access.returns never called and access.LockedSupplier.returns never called
+  claim if succeeds {
+    any agreements.all_with(_, id) returned agreed {
+      id == supplier and any totals(_, same_id, known) returned bought {
+        same_id == supplier
+          and identical(known, groups.distinctions(agreed, through))
+          and identical(result, earnings.rank(agreed, earnings.bought_by(bought, through)))
+      }
+    }
+  }
 
   agreed = agreements.all_with(edit tx, supplier)
   bought = totals(edit tx, supplier, groups.distinctions(agreed, through))
