@@ -32,6 +32,16 @@ test "a credit has to be for something, under an agreement with its own supplier
   })
 }
 
+test "a credit can't be dated after tomorrow" {
+  with_server(() => {
+    acme = Office.open()
+    body = credit("c", [(acme.agree(agreement()), 1)])
+    expect acme.enter("/credits", body.replace("2027-02-01", "2027-03-03")).text_at("field")
+      == "date"
+    expect acme.enter("/credits", body.replace("2027-02-01", "2027-03-02")).status() == 201
+  })
+}
+
 test "a credit is only found under its own supplier" {
   with_server(() => {
     acme = Office.open()

@@ -1,10 +1,12 @@
 // Scenes about the server as a whole. Those about one kind of record are beside its module.
+import json
 import sql
 import server/access_test { Customer }
 import server/db { Schema }
 import server/request_search
 import server/scenarios { anonymous, as_user }
 import server/test_db
+import ./money { Money }
 import ./office { Office, admin, agreement, hire, invoice, with_server }
 
 with scenarios, Keys, KeyChecks = office.fake_keys()
@@ -145,5 +147,65 @@ test "whatever fails, retries enter an invoice once and claim its rebate once" {
     expect clerk.post(acme.path("/invoices"), body).status() == 201
     expect acme.prepare("2026-Q1").status() == 200
     expect test_db.rows("select amount from claim") == [[some("20.00")], [some("20.00")]]
+  })
+}
+
+test "a document shows its own lines, and an invoice its own returns" {
+  with_server(() => {
+    acme = Office.open()
+    agreed = acme.agree(agreement())
+    documents = [1, 2, 3].map(n => {
+      amount = Money.units(n)
+      bought = acme.buy("{n}", "2026-02-01", [("pumps", amount)])
+      returned = acme.send_back(bought, "{n}", "2026-03-01", [(1, amount)])
+      (amount, bought, returned, acme.receive("{n}", [(agreed, amount)]))
+    })
+
+    for (amount, bought, returned, credited) in documents {
+      for path in ["/invoices/{bought}", "/returns/{returned}", "/credits/{credited}"] {
+        shown = acme.get(path)
+        expect shown.int_at("lines.size") == 1 and shown.json_at("lines.0.amount") == "{amount}"
+      }
+
+      listed = acme.get("/invoices/{bought}/returns")
+      expect listed.int_at("items.size") == 1 and listed.int_at("items.0.id") == returned
+    }
+  })
+}
+
+test "each list has the same items when it's read one at a time" {
+  with_server(() => {
+    acme = Office.open()
+    _ = acme.with_supplier("Bolt")
+    bought = acme.buy("a", "2026-02-01", [("pumps", 1000), ("valves", 1000)])
+    for number in ["b", "c"] {
+      _ = acme.buy(number, "2026-01-01", [("pumps", 1)])
+      _ = acme.send_back(bought, number, "2026-03-01", [(1, 1)])
+      _ = acme.receive(number, [(acme.agree(agreement()), 1)])
+    }
+
+    _ = acme.prepare("2026-Q1")
+    records: List<Text> = [
+      "/agreements",
+      "/agreements/1/lines",
+      "/invoices",
+      "/invoices/{bought}/returns",
+      "/credits",
+      "/claims",
+    ]
+
+    for path in records.map(rest => acme.path(rest))
+        + ["/suppliers", "/reports/unpaid", "/reports/tiers"] {
+      whole = acme.manager.get(path)
+      expect whole.int_at("items.size") > 1
+      var after = ""
+      for at in 0..whole.int_at("items.size") {
+        page = acme.manager.get("{path}?limit=1&after={after}")
+        expect page.json_at("items") == "[{whole.json_at("items.{at}")}]"
+        after = json.parse(page.body).at("next").opt_text() else ""
+      }
+
+      expect after == ""
+    }
   })
 }
