@@ -6,12 +6,24 @@ SPEC.md is silent on these, and each changes what is claimed. The program does w
 1. **Which of two agreements that exclude each other gets a line?** The one with the higher
    `priority`, and on a tie the one entered first, even if the other would pay more. An agreement
    that has reached no tier takes no lines, so a promotion that falls short costs nothing. A line
-   that an agreement loses still counts toward its threshold.
+   that an agreement loses still counts toward its threshold. This can be costly. On 99,999.99 of
+   purchases, a 2% deal earns 2,000.00. One cent more reaches a promotion that's ranked ahead and
+   pays on the excess over 100,000. That takes every line, and both then earn nothing. The
+   alternative is to give the lines to whichever pays more.
 2. **What is "the excess" when the lines that count aren't the lines that earn?** Every earning
    line earns on the same share of its value. If a fifth of the counted purchases is over the
-   threshold, a fifth of the earning purchases gets the rate, whichever was bought first.
+   threshold, a fifth of the earning purchases gets the rate, whichever was bought first. So if
+   2,000 counts toward a threshold of 1,000, and 8,000 earns, the rate is paid on 4,000. The
+   alternative is to pay on no more than the 1,000 that's over.
 3. **Does landing exactly on a threshold pass it?** Yes.
 4. **What if more was claimed than is now earned?** The next claim is negative, and gives it back.
+5. **Which spellings are the same code or document number?** Only those that differ in case, in how
+   an accent is encoded, or in spaces at their ends. So `INV-7` can be entered again if it's pasted
+   with an invisible character or another kind of hyphen, and a category with one escapes an
+   `except`. The alternative is to allow only certain characters.
+6. **Should agreements that have ended count toward a supplier's 200?** They do, and one with claims
+   can't be deleted. So a supplier with five promotions a month can have no more after 40 months.
+   The alternative is to close settled ones, after which a late return couldn't change them.
 
 ## Rules that must always hold
 1. We claim exactly what we've earned so far, less everything we've already claimed, to the cent.
@@ -32,6 +44,7 @@ SPEC.md is silent on these, and each changes what is claimed. The program does w
   another agreement. A purchase belongs to its invoice's date.
 - A rebate is rounded once for each agreement, with half a cent going up. A rate is over 0% and at
   most 100%, to three places. Thresholds have to rise, but rates needn't.
+- An `only` that names no category or product picks out no lines.
 - Two agreements exclude each other if either one names the other.
 - Codes and document numbers are kept in capitals, with no space at their ends. A supplier's invoice
   and credit numbers can't repeat, and nor can the return numbers of one invoice.
@@ -57,3 +70,6 @@ SPEC.md is silent on these, and each changes what is claimed. The program does w
 - Limits: 1 MiB for a request and 5,000 lines for a document. An invoice's line is under a trillion,
   and a supplier's invoices, or an agreement's credits, add up to under ten trillion. A supplier has
   up to 200 agreements, each with up to 20 tiers and 500 codes in a list.
+- A claim, a statement or a page of a report has a minute, so a report on very large suppliers needs
+  a smaller `limit`. Each copy of the server works on eight statements, lists of lines or reports at
+  once. Any more wait, and get 503 if their turn doesn't come.

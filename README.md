@@ -63,9 +63,12 @@ Anyone with a token may read what's under `/suppliers`. `…` stands for `/suppl
 - `GET /reports/unpaid` and `GET /reports/tiers` are for managers, and go supplier by supplier.
 - `GET /healthz` says whether the server is up.
 
-Filters are optional. A list has `items`, and if there are more, a `next` to send back as `?after=`.
-A write that's sent again with the same `Idempotency-Key` header gets its first reply. A refusal is
-`{"error": …}`, with a `code` or a `field` where that helps.
+Filters are optional. A list has `items`, up to `?limit=`, and if there are more, a `next` to send back
+as `?after=`. A write that's sent again within a day with the same `Idempotency-Key` header gets its
+first reply, except that a token is always new. A refusal is `{"error": …}`, with a `code` or a `field`
+where that helps.
+
+Account 1 signs in with `ADMIN_TOKEN` alone. To replace that, change the setting and restart.
 
 ### An agreement's terms
 - `basis` is `everything`, for the highest tier's rate on all that earns, or `excess`, for each
@@ -98,6 +101,10 @@ does. So each starts from the rows that were read, and stops at the values that 
   what's unpaid and what's overpaid separately.
 - A route for buyers, clerks or managers lets in just the callers who signed in with that role. Code
   can't write agreements or claims without a buyer, or invoices, returns or credits without a clerk.
+- Each write to a supplier's records takes the supplier's lock before it reads any of them.
+
+What these say about tables takes src/access.stet as it is. Only that file can reach a table, and a
+function that's added there isn't covered.
 
 **Checked by the database on every write:**
 - An agreement's claims add up to what the newest says was earned, and no claim is changed or deleted.
@@ -108,20 +115,40 @@ does. So each starts from the rows that were read, and stops at the values that 
   invoices that a trigger keeps.
 - An agreement's credits never add up to less than zero, and no invoice, return or credit number is
   repeated.
+- Account 1 has no stored token.
 
 **Only tested:**
 - The SQL. That includes that it reads all of a supplier's agreements, lines, claims and credits, gives
   a line its invoice's date, groups the lines as src/groups.stet says, and saves each figure in the
   right column.
-- Which quarters may be prepared, and the other refusals and limits.
+- Which quarters may be prepared, and the other refusals and limits. The proofs about claims would
+  still hold if every quarter were refused.
 - That a statement or a report gives each agreement its own claims and credits and shows the proved
   figures, which lines `…/lines` lists, and which agreements the tiers report does.
 - Signing in, and that the reports are routes for managers and the accounts for admins.
-- That writes other than claims lock their supplier before they read.
+- That a code is spelled the same when it's read back.
 
 The tests compare the whole server with a plain model, over random years in which two suppliers'
 records are entered, corrected and deleted. They also send requests at the same time, inject faults,
 and send the largest documents through two copies of the built program.
 
-Nothing is cached. On four cores, a claim or a statement for a supplier with a million lines took
-about a second, and a report on 100 suppliers with two million lines took four.
+The scripts in slow/ try long reads, and a clerk beside a crowd of them. After `stet build`, run each as
+
+```sh
+DATA=$(mktemp -d) PROGRAM=tmp/main PORT=8090 kit/bin/with-database slow/crowd.py
+```
+
+## Speed
+Nothing is cached, so a claim, a statement or a page of lines reads all of its supplier's lines. The
+time depends on how many of them its agreements can tell apart. These were measured on four cores.
+
+| Request | Lines | Agreements | Seconds |
+|-|-|-|-|
+| A claim or a statement | A million | Few lines can be told apart | 1 |
+| The same | A million | 192, each naming 500 of 30,000 products | 5 |
+| The same | 250,000, no two alike | 200 of the largest | 27 |
+| A report on 100 suppliers | Two million | Few lines can be told apart | 4 |
+
+A claim fails if it computes for over 30 seconds. While it runs, it holds a core and its supplier's
+lock, and each write that waits for that lock holds a connection. A copy of the server that freezes
+can keep a lock for up to a minute.
