@@ -150,6 +150,22 @@ test "whatever fails, retries enter an invoice once and claim its rebate once" {
   })
 }
 
+test "a write whose connection goes silent doesn't keep its supplier from the next clerk" {
+  set_time_limit(5m)
+  with_server(() => {
+    acme = Office.open()
+    _ = acme.agree(agreement())
+    simulate(only: [:silence], () => {
+      _ = acme.enter("/invoices", invoice("a", "2026-02-01", [("pumps", 1000)]))
+      _ = acme.prepare("2026-Q1")
+    })
+
+    began = Clock.now()
+    _ = acme.buy("b", "2026-02-01", [("pumps", 1)])
+    expect Clock.now() - began <= 5s
+  })
+}
+
 test "a document shows its own lines, and an invoice its own returns" {
   with_server(() => {
     acme = Office.open()
