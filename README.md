@@ -150,5 +150,5 @@ time depends on how many of them its agreements can tell apart. These were measu
 | A report on 100 suppliers | Two million | Few lines can be told apart | 4 |
 
 A claim fails if it computes for over 30 seconds. While it runs, it holds a core and its supplier's
-lock, and each write that waits for that lock holds a connection. A copy of the server that freezes
-can keep a lock for up to a minute.
+lock, and each write that waits for that lock holds a connection. If a claim loses its connection,
+the lock lasts three more seconds, or a minute if the supplier has over 5 agreements or 50,000 lines.

@@ -16,6 +16,7 @@ import ./claims
 import ./credits
 import ./database
 import ./invoices
+import ./purchases
 import ./reports
 import ./returns
 import ./statements
@@ -46,9 +47,6 @@ claim before access.lock_supplier(_, _) inside agreements.add_agreement,
     and access.credit_lines never called
 }
 
-// For a request that works out rebates.
-const time_limit = 60s
-
 fn add_routes(edit router: http.Router<Text>) {
   accounts.add_routes(edit router)
   suppliers.add_routes(edit router)
@@ -57,12 +55,15 @@ fn add_routes(edit router: http.Router<Text>) {
   credits.add_routes(edit router)
 
   // These read all of a supplier's agreements, and most of them add up all of its purchases.
-  router.with(http.Options { cpu: 30s, time_limit, memory: 1 << 30 }, group => {
-    agreements.add_routes(edit group)
-    statements.add_routes(edit group)
-    claims.add_routes(edit group)
-    reports.add_routes(edit group)
-  })
+  router.with(
+    http.Options { cpu: 30s, time_limit: purchases.time_limit, memory: 1 << 30 },
+    group => {
+      agreements.add_routes(edit group)
+      statements.add_routes(edit group)
+      claims.add_routes(edit group)
+      reports.add_routes(edit group)
+    },
+  )
 
   router.health("/healthz", () => true)
 }
@@ -85,9 +86,6 @@ fn main() {
   // Every write to a supplier's records locks that supplier first (access.stet), so what a handler
   // has checked is still true when it commits.
   var opened = db.open_from_settings(db.all_read_committed())
-
-  // A transaction is idle while its rebates are worked out, and Postgres mustn't end it for that.
-  opened.idle_transaction_timeout = time_limit
   opened.migrate<database.Migrations>()
 
   // Up to four cores serve requests. They share what's created above, and the database's

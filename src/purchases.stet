@@ -45,6 +45,21 @@ fn totals(edit tx: Tx, supplier: Int, known: Distinctions) -> List<Purchase> {
 // subquery or a join, it may go through all of the codes for every line.
 fn as_keys(codes: Set<Code>) -> Text { json.encode(Map.of(codes.keys(), code => (code, true))) }
 
+// For a request that works out rebates.
+pub const time_limit = 60s
+
+// A transaction is idle while its rebates are worked out. Postgres ends one after three idle
+// seconds, so that a lost connection soon gives up its locks. That's ample for most suppliers, and
+// this only lifts it for the larger ones.
+fn allow_time(edit tx: Tx, supplier: Int) {
+  milliseconds: Text = "{time_limit.ms()}"
+  _ = tx.all<Text?>("""
+    select set_config('idle_in_transaction_session_timeout', {milliseconds}, true)
+    where exists (select 1 from {access.agreements(supplier)} offset 5)
+      or exists (select 1 from {access.invoice_lines(supplier)} offset 50000)
+    """)
+}
+
 pub fn ranking(edit tx: Tx, supplier: Int, through: Date?) -> Ranking {
   claim access.returns never called and access.LockedSupplier.returns never called
   claim if succeeds {
@@ -57,6 +72,7 @@ pub fn ranking(edit tx: Tx, supplier: Int, through: Date?) -> Ranking {
     }
   }
 
+  allow_time(edit tx, supplier)
   agreed = agreements.all_with(edit tx, supplier)
   bought = totals(edit tx, supplier, groups.distinctions(agreed, through))
   serving.yielding(() => earnings.rank(agreed, earnings.bought_by(bought, through)))
@@ -79,6 +95,7 @@ pub fn standings(edit tx: Tx, supplier: Int, through: Date?) -> List<Standing> {
     }
   }
 
+  allow_time(edit tx, supplier)
   agreed = agreements.all_with(edit tx, supplier)
   bought = totals(edit tx, supplier, groups.distinctions(agreed, through))
   earnings.standings_through(agreed, bought, through)
@@ -98,6 +115,7 @@ pub fn standings_now(edit tx: Tx, supplier: Int) -> List<Standing> {
     }
   }
 
+  allow_time(edit tx, supplier)
   agreed = agreements.all_with(edit tx, supplier)
   bought = totals(edit tx, supplier, groups.distinctions(agreed, none))
   serving.yielding(() => earnings.standings_through(agreed, bought, none))
