@@ -23,7 +23,8 @@ pub Code is FromText {
   fn read(text: Str) -> Code? {
     // Saved terms are read by this too, so it has to leave its own result alone. One pass doesn't,
     // since the capital of a dotless i can join an accent that the small letter couldn't.
-    spelling = in_capitals(in_capitals(text))
+    var spelling = in_capitals(text)
+    if spelling != text { spelling = in_capitals(spelling) }
     if 1 <= spelling.char_count() <= 64 { Code { spelling } } else { none }
   }
 
