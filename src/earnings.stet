@@ -32,7 +32,10 @@ spec fn lists_rivals(places: [Int], ranked: [Contender], at: Int) -> Bool {
 pub fn rank(agreements: [Agreement], purchases: [Purchase]) -> Ranking {
   spec ranked = result.contenders
   claim is_permutation(ranked.map(contender => contender.agreement), agreements)
-  claim every at in 1..ranked.size { not outranks(ranked[at].agreement, ranked[at - 1].agreement) }
+  claim every at in 0..ranked.size {
+    every ahead in 0..at { not outranks(ranked[at], ranked[ahead]) }
+  }
+
   claim every contender in ranked {
     contender.counted.units == counted_under(contender.agreement.terms, purchases)
   }
@@ -54,9 +57,18 @@ fn rivals_ahead(ranked: [Contender], at: Int) -> List<Int> {
     .filter(ahead => ranked[ahead].agreement.clashes_with(ranked[at].agreement))
 }
 
-spec fn outranks(one: Agreement, other: Agreement) -> Bool {
-  one.terms.priority > other.terms.priority
-    or (one.terms.priority == other.terms.priority and one.id < other.id)
+spec fn outranks(one: Contender, other: Contender) -> Bool {
+  (priority, other_priority) = (one.agreement.terms.priority, other.agreement.terms.priority)
+  priority > other_priority
+    or (priority == other_priority and rate_of(one).exceeds(rate_of(other)))
+    or (priority == other_priority
+      and not rate_of(other).exceeds(rate_of(one))
+      and one.agreement.id < other.agreement.id)
+}
+
+spec fn rate_of(contender: Contender) -> tiers.Fraction {
+  agreed = contender.agreement.terms
+  tiers.exact_rate(agreed.basis, agreed.tiers, contender.counted)
 }
 
 pub spec fn kept(purchase: Purchase) -> Int { purchase.amount.units - purchase.returned.units }
@@ -227,6 +239,34 @@ pub fn standings_through(
 
   bought = bought_by(purchases, through)
   rank(agreements, bought).standings(bought).sorted_by(standing => standing.agreement.id)
+}
+
+// Only a priority can give a line to an agreement that would pay less, on any amount.
+pub proof fn no_line_is_lost_to_less(
+  agreements: [Agreement],
+  purchases: [Purchase],
+  purchase: Purchase,
+  at: Int,
+  amount: Total,
+) {
+  spec ranking = rank(agreements, purchases)
+
+  require 0 <= at < ranking.contenders.size
+
+  spec loser = ranking.contenders[at]
+
+  claim if ranking.verdicts(purchase)[at] is :lost_to(id) {
+    any winner in ranking.contenders {
+      winner.agreement.id == id
+        and (winner.agreement.terms.priority > loser.agreement.terms.priority
+          or would_pay(winner, amount) >= would_pay(loser, amount))
+    }
+  }
+}
+
+spec fn would_pay(contender: Contender, amount: Total) -> Total {
+  agreed = contender.agreement.terms
+  tiers.rebate(agreed.basis, agreed.tiers, contender.counted, amount)
 }
 
 // A return comes off what counts under each agreement whose period and scope have its purchase, in

@@ -111,15 +111,32 @@ fn Terms.counted(self, lines: [Line]) -> Int {
 type Verdict = earns | not_eligible | no_tier | lost_to(Int)
 Verdict is Json
 
-fn Deal.place(self) -> (Int, Int) { (-@terms.priority, @id) }
+// In thousandths of a percent, as a numerator and a denominator. Each tier that's reached adds the
+// step in its rate, on everything or on what's over it.
+fn Terms.rate(self, lines: [Line]) -> (Int, Int) {
+  counted = @counted(lines)
+  var top = 0, on_excess = 0
+  for tier in @tiers.filter(tier => tier.threshold.units <= counted) {
+    on_excess += (tier.percent.units - top) * (counted - tier.threshold.units)
+    top = tier.percent.units
+  }
+
+  if @basis == "everything" { return (top, 1) }
+  if counted == 0 { (0, 1) } else { (on_excess, counted) }
+}
+
+fn Deal.is_ahead_of(self, other: Deal, lines: [Line]) -> Bool {
+  (mine, theirs) = (@terms.rate(lines), other.terms.rate(lines))
+  (@terms.priority, mine.0 * theirs.1, -@id) > (other.terms.priority, theirs.0 * mine.1, -other.id)
+}
 
 fn Model.verdict(self, deal: Deal, line: Line, lines: [Line]) -> Verdict {
   terms = deal.terms
   if not terms.takes(terms.earns, line) { return :not_eligible }
   if terms.counted(lines) < terms.tiers[0].threshold.units { return :no_tier }
-  for rival in @deals
-      .filter(other => other.place() < deal.place())
-      .sorted_by(other => other.place()) {
+  var ahead = @deals.filter(other => other.is_ahead_of(deal, lines))
+  ahead.sort_with((one, other) => one.is_ahead_of(other, lines))
+  for rival in ahead {
     clashes = rival.terms.excludes.has(deal.id) or terms.excludes.has(rival.id)
     if clashes and @verdict(rival, line, lines) == :earns { return :lost_to(rival.id) }
   }
@@ -132,22 +149,8 @@ fn Model.earning(self, deal: Deal, lines: [Line]) -> Int {
 }
 
 fn Model.earned(self, deal: Deal, lines: [Line]) -> Int {
-  (counted, earning) = (deal.terms.counted(lines), @earning(deal, lines))
-
-  // Each tier that's reached adds the step in its rate, on everything or on what's over it. A rate
-  // is in thousandths of a percent.
-  var rate = 0, on_excess = 0
-  for tier in deal.terms.tiers.filter(tier => tier.threshold.units <= counted) {
-    on_excess += (tier.percent.units - rate) * (counted - tier.threshold.units)
-    rate = tier.percent.units
-  }
-
-  if deal.terms.basis == "everything" { return (earning * rate + 50_000) / 100_000 }
-  if counted == 0 {
-    0
-  } else {
-    (earning * on_excess + 50_000 * counted) / (100_000 * counted)
-  }
+  (numerator, denominator) = deal.terms.rate(lines)
+  (@earning(deal, lines) * numerator + 50_000 * denominator) / (100_000 * denominator)
 }
 
 fn Deal.claimed(self) -> Money { @claims.sum(one => one.amount) }

@@ -54,6 +54,29 @@ pub fn next(tiers: Tiers, counted: Total) -> NextTier? {
   NextTier { threshold: tier.threshold, percent: tier.percent, distance: tier.threshold - counted }
 }
 
+pub spec data Fraction { numerator: Int, denominator: Int }
+
+pub spec fn Fraction.exceeds(self, other: Fraction) -> Bool {
+  @numerator * other.denominator > other.numerator * @denominator
+}
+
+// The rate in a Percent's units: that of the tier reached, or each band's amount times its percent,
+// added up and divided by what counts.
+pub spec fn exact_rate(basis: Basis, tiers: Tiers, counted: Total) -> Fraction {
+  claim result.denominator > 0
+
+  if basis == :excess and counted > 0 {
+    numerator = paid_by_bands(tiers, counted.units, tiers.size)
+    return Fraction { numerator, denominator: counted.units }
+  }
+
+  if basis == :everything and reached(tiers, counted) is some(top) {
+    return Fraction { numerator: top.percent.units, denominator: 1 }
+  }
+
+  Fraction { numerator: 0, denominator: 1 }
+}
+
 // `counted` decides the tier, and the rate is paid on `earning`. The answer is rounded just once.
 pub fn rebate(basis: Basis, tiers: Tiers, counted: Total, earning: Total) -> Total {
   claim result <= earning
