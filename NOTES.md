@@ -3,25 +3,18 @@
 ## Open questions for the owner
 SPEC.md is silent on these, and each changes what is claimed. The program does what is said here.
 
-1. **Which of two agreements that exclude each other gets a line?** The one with the higher
-   `priority`, and on a tie the one entered first, even if the other would pay more. An agreement
-   that has reached no tier takes no lines, so a promotion that falls short costs nothing. A line
-   that an agreement loses still counts toward its threshold. This can be costly. On 99,999.99 of
-   purchases, a 2% deal earns 2,000.00. One cent more reaches a promotion that's ranked ahead and
-   pays on the excess over 100,000. That takes every line, and both then earn nothing. The
-   alternative is to give the lines to whichever pays more.
-2. **What is "the excess" when the lines that count aren't the lines that earn?** Every earning
+1. **What is "the excess" when the lines that count aren't the lines that earn?** Every earning
    line earns on the same share of its value. If a fifth of the counted purchases is over the
    threshold, a fifth of the earning purchases gets the rate, whichever was bought first. So if
    2,000 counts toward a threshold of 1,000, and 8,000 earns, the rate is paid on 4,000. The
    alternative is to pay on no more than the 1,000 that's over.
-3. **Does landing exactly on a threshold pass it?** Yes.
-4. **What if more was claimed than is now earned?** The next claim is negative, and gives it back.
-5. **Which spellings are the same code or document number?** Only those that differ in case, in how
+2. **Does landing exactly on a threshold pass it?** Yes.
+3. **What if more was claimed than is now earned?** The next claim is negative, and gives it back.
+4. **Which spellings are the same code or document number?** Only those that differ in case, in how
    an accent is encoded, or in spaces at their ends. So `INV-7` can be entered again if it's pasted
    with an invisible character or another kind of hyphen, and a category with one escapes an
    `except`. The alternative is to allow only certain characters.
-6. **Should agreements that have ended count toward a supplier's 200?** They do, and one with claims
+5. **Should agreements that have ended count toward a supplier's 200?** They do, and one with claims
    can't be deleted. So a supplier with five promotions a month can have no more after 40 months.
    The alternative is to close settled ones, after which a late return couldn't change them.
 
@@ -36,6 +29,7 @@ SPEC.md is silent on these, and each changes what is claimed. The program does w
 6. Every cent that a supplier credits is matched once, and what is still unpaid is shown as unpaid.
 7. Only buyers enter agreements, only clerks enter invoices, returns and credits, and only managers
    see the reports.
+8. A line is never lost to an agreement of the same priority that pays a lower rate.
 
 ## Other rules
 - There's one currency. A line's amount is what counts, so clerks enter it net of discounts and tax.
@@ -45,7 +39,8 @@ SPEC.md is silent on these, and each changes what is claimed. The program does w
 - A rebate is rounded once for each agreement, with half a cent going up. A rate is over 0% and at
   most 100%, to three places. Thresholds have to rise, but rates needn't.
 - An `only` that names no category or product picks out no lines.
-- Two agreements exclude each other if either one names the other.
+- Two agreements exclude each other if either one names the other. One that has reached no tier
+  takes no lines, and a line that an agreement loses still counts toward its threshold.
 - Codes and document numbers are kept in capitals, with no space at their ends. A supplier's invoice
   and credit numbers can't repeat, and nor can the return numbers of one invoice.
 - Days are in UTC. A document can't be dated after tomorrow, or a return before its invoice.

@@ -75,8 +75,18 @@ Account 1 signs in with `ADMIN_TOKEN` alone. To replace that, change the setting
   tier's rate on the part between its threshold and the next.
 - `counts` and `earns` each pick out lines. `{}` is all of them, `only` narrows that, and `except`
   takes some away. Each of those two has `categories`, `skus` or both, and a line need only match one.
-- `excludes` lists the ids of agreements that a line can't also earn under, and `priority` (0 unless
-  it's given) says which of them comes first.
+- `excludes` lists the ids of agreements that a line can't also earn under. The higher `priority`
+  (0 unless it's given) comes first, then the higher rate, and then the one that was entered first.
+
+The rate for `everything` is that of the tier reached. For `excess`, it's each band's amount times its
+percent, added up and divided by what counts, or zero if nothing does. Rates are compared without
+rounding, on the same purchases as the rest of the answer, so a claim ignores later ones. Lines can
+therefore move between agreements during a year, and the next claim makes up the difference.
+
+- **A priority can lower the total,** since it comes first whatever it pays. Put 5% on the excess over
+  100,000 ahead of a flat 2%, and purchases of just 100,000 earn nothing.
+- **Agreements are compared singly,** and never in combinations. A 5% deal takes a line from two 3%
+  deals that it excludes, though together they'd pay 6%.
 
 ## What's proved, checked and tested
 **Proved, for every input.** A proof covers the calls that return, and can't see what a SQL statement
@@ -90,6 +100,8 @@ does. So each starts from the rows that were read, and stops at the values that 
 - A line never earns under two agreements that exclude each other. An eligible line earns under an
   agreement that has reached a tier, unless it earns under one that's ranked ahead and clashes. Its
   verdict has the right reason, and `lost_to` names the first agreement that took it.
+- Agreements are ranked by priority, then by exact rate, and then by id. An agreement that takes a
+  line from another has the higher priority, or else would pay at least as much on any amount.
 - Lines that src/groups.stet puts in one group are alike to every agreement, and are on the same side
   of a quarter's end. Adding them up changes neither what counts nor what earns.
 - Each claim that's saved is what was earned on the purchases up to its quarter's last day, less that

@@ -11,6 +11,22 @@ pub data Contender { agreement: Agreement, counted: Total }
 
 fn Contender.has_tier(self) -> Bool { tiers.reached(@agreement.terms.tiers, @counted) is not none }
 
+fn Contender.rate(self) -> tiers.Rate {
+  tiers.rate(@agreement.terms.basis, @agreement.terms.tiers, @counted)
+}
+
+// The higher priority comes first, then the higher rate, and then the one that was entered first.
+fn Contender.picks_before(self, other: Contender) -> Bool {
+  claim result == outranks(self, other)
+
+  (priority, other_priority) = (@agreement.terms.priority, other.agreement.terms.priority)
+  if priority != other_priority { return priority > other_priority }
+  (rate, other_rate) = (@rate(), other.rate())
+  if rate.exceeds(other_rate) { return true }
+  if other_rate.exceeds(rate) { return false }
+  @agreement.id < other.agreement.id
+}
+
 // The contenders are in the order in which they get their pick of the lines. For each, `rivals` has
 // the places of those ahead that it clashes with, in order, so that they aren't looked for at every
 // line.
@@ -40,9 +56,27 @@ pub fn rank(agreements: [Agreement], purchases: [Purchase]) -> Ranking {
     contender.counted.units == counted_under(contender.agreement.terms, purchases)
   }
 
-  contenders = agreements
-    .sorted_by(agreement => (-i128(agreement.terms.priority), agreement.id))
-    .map(agreement => Contender { agreement, counted: counted_toward(agreement, purchases) })
+  var contenders = agreements.map(agreement => Contender {
+    agreement,
+    counted: counted_toward(agreement, purchases),
+  })
+
+  prove every a in contenders {
+    every b in contenders {
+      every c in contenders {
+        if outranks(a, c) { outranks(a, b) or outranks(b, c) }
+      }
+    }
+  } by {
+    ranks_are_ordered(a, b, c)
+  }
+
+  prove is_strict_weak_order(contenders, (one, other) => outranks(one, other))
+  prove is_strict_weak_order(contenders, (one, other) => one.picks_before(other))
+  contenders.sort_with((one, other) => one.picks_before(other))
+  prove every at in 0..contenders.size {
+    every ahead in 0..at { not contenders[at].picks_before(contenders[ahead]) }
+  }
 
   rivals = List.filled_by(contenders.size, at => rivals_ahead(contenders, at))
   Ranking { contenders, rivals }
@@ -64,6 +98,14 @@ spec fn outranks(one: Contender, other: Contender) -> Bool {
     or (priority == other_priority
       and not rate_of(other).exceeds(rate_of(one))
       and one.agreement.id < other.agreement.id)
+}
+
+proof fn ranks_are_ordered(a: Contender, b: Contender, c: Contender) {
+  claim if outranks(a, c) { outranks(a, b) or outranks(b, c) }
+
+  tiers.fractions_are_ordered(rate_of(a), rate_of(b), rate_of(c))
+  tiers.fractions_are_ordered(rate_of(b), rate_of(c), rate_of(a))
+  tiers.fractions_are_ordered(rate_of(c), rate_of(a), rate_of(b))
 }
 
 spec fn rate_of(contender: Contender) -> tiers.Fraction {
@@ -261,6 +303,29 @@ pub proof fn no_line_is_lost_to_less(
         and (winner.agreement.terms.priority > loser.agreement.terms.priority
           or would_pay(winner, amount) >= would_pay(loser, amount))
     }
+  }
+
+  prove every ahead in 0..at {
+    ranking.contenders[ahead].agreement.terms.priority > loser.agreement.terms.priority
+      or would_pay(ranking.contenders[ahead], amount) >= would_pay(loser, amount)
+  } by {
+    ahead_pays_no_less(ranking.contenders[ahead], loser, amount)
+  }
+}
+
+proof fn ahead_pays_no_less(ahead: Contender, behind: Contender, amount: Total) {
+  require not outranks(behind, ahead)
+  claim ahead.agreement.terms.priority > behind.agreement.terms.priority
+    or would_pay(ahead, amount) >= would_pay(behind, amount)
+
+  if ahead.agreement.terms.priority == behind.agreement.terms.priority {
+    tiers.lower_rate_pays_no_more(
+      rate_of(behind),
+      rate_of(ahead),
+      amount.units,
+      would_pay(behind, amount).units,
+      would_pay(ahead, amount).units,
+    )
   }
 }
 

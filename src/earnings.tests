@@ -58,6 +58,34 @@ test "on a tie the first agreement wins, whichever of them names the other" {
   expect earned([annual(2), annual(1, [2])], purchases) == "1: 20.00, 2: 0.00"
 }
 
+fn paying(id: Int, basis: tiers.Basis, threshold: Total, percent: tiers.Percent) -> Agreement {
+  terms = Terms { ..plain_terms(), basis, tiers: [Tier { threshold, percent }], excludes: [1] }
+  Agreement { id, terms }
+}
+
+test "a line that two rivals have is lost to the one with the higher rate" {
+  purchases = pumps_and_valves(600, 400)
+  ranking = rank([annual(1), paying(2, :everything, 0, 3), paying(3, :excess, 500, 8)], purchases)
+  expect ranking.contenders.map(contender => contender.agreement.id) == [3, 2, 1]
+  expect ranking.verdicts(purchases[0]) == [:earns, :earns, :lost_to(3)]
+}
+
+test "rates are compared exactly, even on the largest totals" {
+  purchases = pumps_and_valves(money.max_total, 0)
+  agreements = [paying(2, :excess, 0.02, 100), paying(3, :excess, 0.01, 100)]
+  expect earned(agreements, purchases) == "3: 9999999999999.98, 2: 9999999999999.97"
+
+  // These round to the same rebate.
+  expect earned([paying(2, :excess, 0.01, 2), paying(3, :everything, 0, 2)], purchases)
+    == "3: 200000000000.00, 2: 200000000000.00"
+}
+
+test "when nothing counts, a rate on the excess is zero, and one on everything is its tier's" {
+  var agreements = [paying(1, :excess, 0, 5), paying(2, :everything, 0, 1)]
+  for edit agreement in agreements { agreement.terms.counts = Scope { only: Goods {} } }
+  expect earned(agreements, pumps_and_valves(600, 400)) == "2: 10.00, 1: 0.00"
+}
+
 test "an agreement that has lost a line doesn't keep it from a third" {
   chain = [annual(1), annual(2, [1]), annual(3, [2])]
   expect earned(chain, pumps_and_valves(600, 400)) == "1: 20.00, 2: 0.00, 3: 20.00"

@@ -60,6 +60,12 @@ pub spec fn Fraction.exceeds(self, other: Fraction) -> Bool {
   @numerator * other.denominator > other.numerator * @denominator
 }
 
+// A sort needs this, and cross-multiplying doesn't make it plain.
+pub proof fn fractions_are_ordered(a: Fraction, b: Fraction, c: Fraction) {
+  require a.denominator > 0 and b.denominator > 0 and c.denominator > 0
+  claim if a.exceeds(c) { a.exceeds(b) or b.exceeds(c) }
+}
+
 // The rate in a Percent's units: that of the tier reached, or each band's amount times its percent,
 // added up and divided by what counts.
 pub spec fn exact_rate(basis: Basis, tiers: Tiers, counted: Total) -> Fraction {
@@ -75,6 +81,37 @@ pub spec fn exact_rate(basis: Basis, tiers: Tiers, counted: Total) -> Fraction {
   }
 
   Fraction { numerator: 0, denominator: 1 }
+}
+
+// A percent that isn't rounded, as a fraction of a Percent's units. Two of them can be
+// cross-multiplied in an i128.
+pub type Rate { numerator: i128, denominator: i128 }
+  where 0 < denominator <= money.max_total.units and 0 <= numerator <= denominator * whole
+
+pub spec fn Rate.fraction(self) -> Fraction {
+  Fraction { numerator: @numerator, denominator: @denominator }
+}
+
+pub fn Rate.exceeds(self, other: Rate) -> Bool {
+  claim result == @fraction().exceeds(other.fraction())
+
+  @numerator * other.denominator > other.numerator * @denominator
+}
+
+const no_rate = Rate { numerator: 0, denominator: 1 }
+
+// What's paid on all that earns, when this much counts.
+pub fn rate(basis: Basis, tiers: Tiers, counted: Total) -> Rate {
+  claim result.fraction() == exact_rate(basis, tiers, counted)
+
+  match basis {
+    :everything => {
+      top = reached(tiers, counted) else return no_rate
+      Rate { numerator: top.percent.units, denominator: 1 }
+    }
+    :excess if counted == 0 => no_rate
+    :excess => Rate { numerator: weighted_excess(tiers, counted), denominator: counted.units }
+  }
 }
 
 // `counted` decides the tier, and the rate is paid on `earning`. The answer is rounded just once.
@@ -93,12 +130,27 @@ pub fn rebate(basis: Basis, tiers: Tiers, counted: Total, earning: Total) -> Tot
     )
   }
 
-  top = reached(tiers, counted) else return 0
-  match basis {
-    :everything => share(earning, top.percent.units, whole)
-    :excess if counted == 0 => 0
-    :excess => share(earning, weighted_excess(tiers, counted), i128(counted.units) * whole)
-  }
+  claim is_rebate_at(exact_rate(basis, tiers, counted), earning.units, result.units)
+
+  paid = rate(basis, tiers, counted)
+  share(earning, paid.numerator, paid.denominator * whole)
+}
+
+// Rounding can make two rebates equal, but can't turn their order around.
+pub proof fn lower_rate_pays_no_more(
+  low: Fraction,
+  high: Fraction,
+  amount: Int,
+  less: Int,
+  more: Int,
+) {
+  require low.denominator > 0 and high.denominator > 0 and amount >= 0 and not low.exceeds(high)
+  require is_rebate_at(low, amount, less) and is_rebate_at(high, amount, more)
+  claim less <= more
+}
+
+spec fn is_rebate_at(paid: Fraction, earning: Int, cents: Int) -> Bool {
+  is_nearest(cents, earning * paid.numerator, paid.denominator * 100_000)
 }
 
 // Whether `cents` is the fraction rounded to a whole number, with a half going up.
