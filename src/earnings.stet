@@ -61,18 +61,7 @@ pub fn rank(agreements: [Agreement], purchases: [Purchase]) -> Ranking {
     counted: counted_toward(agreement, purchases),
   })
 
-  prove every a in contenders {
-    every b in contenders {
-      every c in contenders {
-        if outranks(a, c) { outranks(a, b) or outranks(b, c) }
-      }
-    }
-  } by {
-    ranks_are_ordered(a, b, c)
-  }
-
-  prove is_strict_weak_order(contenders, (one, other) => outranks(one, other))
-  prove is_strict_weak_order(contenders, (one, other) => one.picks_before(other))
+  proof can_be_sorted(contenders)
   contenders.sort_with((one, other) => one.picks_before(other))
   prove every at in 0..contenders.size {
     every ahead in 0..at { not contenders[at].picks_before(contenders[ahead]) }
@@ -100,12 +89,25 @@ spec fn outranks(one: Contender, other: Contender) -> Bool {
       and one.agreement.id < other.agreement.id)
 }
 
+// A sort is only known to work if its comparison is a consistent order.
+proof fn can_be_sorted(contenders: [Contender]) {
+  claim is_strict_weak_order(contenders, (one, other) => one.picks_before(other))
+
+  prove every a in contenders {
+    every b in contenders {
+      every c in contenders {
+        if outranks(a, c) { outranks(a, b) or outranks(b, c) }
+      }
+    }
+  } by {
+    ranks_are_ordered(a, b, c)
+  }
+
+  prove is_strict_weak_order(contenders, (one, other) => outranks(one, other))
+}
+
 proof fn ranks_are_ordered(a: Contender, b: Contender, c: Contender) {
   claim if outranks(a, c) { outranks(a, b) or outranks(b, c) }
-
-  tiers.fractions_are_ordered(rate_of(a), rate_of(b), rate_of(c))
-  tiers.fractions_are_ordered(rate_of(b), rate_of(c), rate_of(a))
-  tiers.fractions_are_ordered(rate_of(c), rate_of(a), rate_of(b))
 }
 
 spec fn rate_of(contender: Contender) -> tiers.Fraction {

@@ -60,12 +60,6 @@ pub spec fn Fraction.exceeds(self, other: Fraction) -> Bool {
   @numerator * other.denominator > other.numerator * @denominator
 }
 
-// A sort needs this, and cross-multiplying doesn't make it plain.
-pub proof fn fractions_are_ordered(a: Fraction, b: Fraction, c: Fraction) {
-  require a.denominator > 0 and b.denominator > 0 and c.denominator > 0
-  claim if a.exceeds(c) { a.exceeds(b) or b.exceeds(c) }
-}
-
 // The rate in a Percent's units: that of the tier reached, or each band's amount times its percent,
 // added up and divided by what counts.
 pub spec fn exact_rate(basis: Basis, tiers: Tiers, counted: Total) -> Fraction {
