@@ -1,7 +1,7 @@
 // Scenes about codes and document numbers that were pasted with characters that a clerk can't see.
 import keys
 import server/db { Schema }
-import server/scenarios { Reply }
+import server/scenarios { Reply, TestClient }
 import server/test_db
 import ./database
 import ./main
@@ -98,5 +98,99 @@ test "what was saved with such characters still opens, is found and earns as it 
     expect acme.manager.get("/reports/tiers").text_at("items.0.supplier.code") == "OLD\u{a0}CO"
     expect acme.prepare("2026-Q1").json_at("total") == "10.00"
     _ = acme.send_back(1, "r-2", "2026-03-01", [(1, 100)])
+  })
+}
+
+// Each code in `body` is the name of its own field, between < and >.
+data Write { caller: TestClient, method: Text, path: Text, body: Text }
+
+fn every_write_with_codes(acme: Office) -> List<Write> {
+  (agreed, bought) = (acme.agree(agreement()), acme.buy("a", "2026-02-10", [("pumps", 5)]))
+  scope = `
+    {"only": {"categories": ["<*.only.categories[0]>"], "skus": ["p", "<*.only.skus[1]>"]},
+     "except": {"categories": ["c", "<*.except.categories[1]>"], "skus": ["<*.except.skus[0]>"]}}
+    `
+
+  terms = agreement(counts: scope.replace("*", "counts"), earns: scope.replace("*", "earns"))
+  goods = `
+    {"number": "<number>", "date": "2026-02-10", "lines": [
+      {"sku": "<lines[0].sku>", "category": "<lines[0].category>", "amount": 1},
+      {"sku": "<lines[1].sku>", "category": "<lines[1].category>", "amount": 1}]}
+    `
+
+  returned = office.goods_return("<number>", "2026-03-01", [(1, 1)])
+  [
+    Write {
+      caller: acme.buyer,
+      method: "POST",
+      path: "/suppliers",
+      body: `{"code":"<code>","name":"N"}`,
+    },
+    Write { caller: acme.buyer, method: "POST", path: acme.path("/agreements"), body: terms },
+    Write {
+      caller: acme.buyer,
+      method: "PUT",
+      path: acme.path("/agreements/{agreed}"),
+      body: terms,
+    },
+    Write { caller: acme.clerk, method: "POST", path: acme.path("/invoices"), body: goods },
+    Write {
+      caller: acme.clerk,
+      method: "POST",
+      path: acme.path("/invoices/{bought}/returns"),
+      body: returned,
+    },
+    Write {
+      caller: acme.clerk,
+      method: "POST",
+      path: acme.path("/credits"),
+      body: office.credit("<number>", [(agreed, 1)]),
+    },
+  ]
+}
+
+fn Write.send(self, body: Str) -> Reply { @caller.call(@method, @path, body) }
+
+fn all_saved(acme: Office) -> List<Text> {
+  paths: List<Text> = ["/agreements", "/invoices", "/invoices/1/returns", "/credits"]
+  paths.map(path => acme.get(path).body) + [acme.manager.get("/suppliers").body]
+}
+
+// suppliers.tests tries every character in one field, and this tries each kind in every field.
+test "wherever a new code has an odd character, it's refused by name and nothing is saved" {
+  odd_codes: List<(Text, Text)> = [
+    ("a\u{0}b", "U+0000"),  // Postgres can't store this.
+    ("\u{feff}a", "U+FEFF"),
+    ("a\u{e0001} ", "U+E0001"),
+    ("a\u{2000}b", "U+2000"),  // Normalizing would make this U+2002.
+    (" a  b", "U+0020"),
+    ("a\u{2013}b", "U+2013"),
+    ("x".repeat(64) + "\u{ad}", "U+00AD"),  // This doesn't look too long.
+  ]
+
+  with_server(() => {
+    acme = Office.open()
+    for write in every_write_with_codes(acme) {
+      before = all_saved(acme)
+      for field in write.body.split('<').list()[1..].map(rest => Text(rest.cut('>').0)) {
+        for (code, character) in odd_codes {
+          body = write.body.replace("\"<{field}>\"", json.quote(code))
+          expect is_refused(write.send(body), field, character)
+        }
+      }
+
+      expect all_saved(acme) == before
+      expect write.send(write.body).status() == if write.method == "PUT" { 204 } else { 201 }
+    }
+  })
+}
+
+test "a name may have what a code can't" {
+  with_server(() => {
+    acme = Office.open()
+    name = `A\u2013Z  Co\u200b`
+    supplier = `{"code":"az","name":"*"}`.replace("*", name)
+    expect acme.buyer.post("/suppliers", supplier).status() == 201
+    _ = acme.agree(agreement().replace("Deal", name))
   })
 }
