@@ -10,11 +10,7 @@ SPEC.md is silent on these, and each changes what is claimed. The program does w
    alternative is to pay on no more than the 1,000 that's over.
 2. **Does landing exactly on a threshold pass it?** Yes.
 3. **What if more was claimed than is now earned?** The next claim is negative, and gives it back.
-4. **Which spellings are the same code or document number?** Only those that differ in case, in how
-   an accent is encoded, or in spaces at their ends. So `INV-7` can be entered again if it's pasted
-   with an invisible character or another kind of hyphen, and a category with one escapes an
-   `except`. The alternative is to allow only certain characters.
-5. **Should agreements that have ended count toward a supplier's 200?** They do, and one with claims
+4. **Should agreements that have ended count toward a supplier's 200?** They do, and one with claims
    can't be deleted. So a supplier with five promotions a month can have no more after 40 months.
    The alternative is to close settled ones, after which a late return couldn't change them.
 
@@ -30,6 +26,8 @@ SPEC.md is silent on these, and each changes what is claimed. The program does w
 7. Only buyers enter agreements, only clerks enter invoices, returns and credits, and only managers
    see the reports.
 8. A line is never lost to an agreement of the same priority that pays a lower rate.
+9. No new code or number has an invisible character, an odd space or an odd dash, and all that was
+   saved before can still be read.
 
 ## Other rules
 - There's one currency. A line's amount is what counts, so clerks enter it net of discounts and tax.
@@ -43,6 +41,8 @@ SPEC.md is silent on these, and each changes what is claimed. The program does w
   takes no lines, and a line that an agreement loses still counts toward its threshold.
 - Codes and document numbers are kept in capitals, with no space at their ends. A supplier's invoice
   and credit numbers can't repeat, and nor can the return numbers of one invoice.
+- In a code, a dash is what Unicode calls dash punctuation (Pd), or the minus sign U+2212. So a raised
+  or lowered minus, as in `M⁻¹`, and the swung dash U+2053 are allowed.
 - Days are in UTC. A document can't be dated after tomorrow, or a return before its invoice.
 - Quarters are calendar quarters. A buyer prepares one for all of a supplier's agreements at once,
   after it has ended. That covers purchases up to its last day, less all of their returns that have

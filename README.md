@@ -70,6 +70,18 @@ where that helps.
 
 Account 1 signs in with `ADMIN_TOKEN` alone. To replace that, change the setting and restart.
 
+### Codes and document numbers
+A new supplier's code, document number, product or category gets 400 if, once its ends are trimmed,
+it has an invisible character, any whitespace but single ordinary spaces, or any dash but the ordinary
+hyphen. The refusal names the field, and the character by its U+ number.
+
+What was saved with such characters before still opens, is found and earns as it did. To replace an
+agreement's terms, though, you have to take them out.
+
+**Old spellings and look-alike letters aren't caught as duplicates.** So `INV-7` can be entered beside
+an older one that has a non-breaking hyphen, and a Cyrillic `А` isn't a Latin `A`. Nor do they match
+in an agreement's lists.
+
 ### An agreement's terms
 - `basis` is `everything`, for the highest tier's rate on all that earns, or `excess`, for each
   tier's rate on the part between its threshold and the next.
@@ -139,6 +151,8 @@ function that's added there isn't covered.
   figures, which lines `…/lines` lists, and which agreements the tiers report does.
 - Signing in, and that the reports are routes for managers and the accounts for admins.
 - That a code is spelled the same when it's read back.
+- That no new code has an odd character, which is tried on all of Unicode and in every field, and that
+  old ones that do can still be read.
 
 The tests compare the whole server with a plain model, over random years in which two suppliers'
 records are entered, corrected and deleted. They also send requests at the same time, inject faults,

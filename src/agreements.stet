@@ -46,7 +46,36 @@ fn show_agreement(_: SignedIn<Text>, edit tx: Tx, supplier: Int, id: Int) -> Agr
   error.found(tx.find<Stored>(access.agreements(supplier), id)).agreement()
 }
 
-fn add_agreement(buyer: Buyer, edit tx: Tx, supplier: Int, new: Terms) -> Created<Added> {
+// Terms have plain Codes, so that all that were ever saved can be read. So the codes in new terms
+// are checked in the JSON that was sent. What has the wrong shape is left for `read` to refuse.
+fn read_terms(sent: http.Later<json.Doc>, body: http.Later<Terms>) -> Terms {
+  doc = sent.read() catch e {
+    _ = body.read()  // Its refusal names the field.
+    fail e
+  }
+
+  for scope in ["counts", "earns"] {
+    for goods in ["only", "except"] {
+      for list in ["categories", "skus"] {
+        codes = doc.at(scope).at(goods).at(list).items() catch _ { continue }
+        for at, code in codes {
+          fields.refuse_oddities(code.as_text() else continue, "{scope}.{goods}.{list}[{at}]")
+        }
+      }
+    }
+  }
+
+  body.read()
+}
+
+fn add_agreement(
+  buyer: Buyer,
+  edit tx: Tx,
+  supplier: Int,
+  sent: http.Later<json.Doc>,
+  body: http.Later<Terms>,
+) -> Created<Added> {
+  new = read_terms(sent, body)
   locked = access.lock_supplier(edit tx, supplier)
   others = ids_with(edit tx, supplier)
   if others.size >= terms.max_agreements {
@@ -61,7 +90,15 @@ fn add_agreement(buyer: Buyer, edit tx: Tx, supplier: Int, new: Terms) -> Create
 }
 
 // Claims that have been prepared stay as they are, and the next one makes up the difference.
-fn replace_terms(buyer: Buyer, edit tx: Tx, supplier: Int, id: Int, new: Terms) {
+fn replace_terms(
+  buyer: Buyer,
+  edit tx: Tx,
+  supplier: Int,
+  id: Int,
+  sent: http.Later<json.Doc>,
+  body: http.Later<Terms>,
+) {
+  new = read_terms(sent, body)
   locked = access.lock_supplier(edit tx, supplier)
   check_exclusions(new, ids_with(edit tx, supplier).filter(other => other != id))
   tx.must_change("update {locked.agreements(buyer)} set terms = {json.AsText(new)} where id = {id}")

@@ -44,6 +44,21 @@ test "terms that make no sense are refused" {
   })
 }
 
+test "terms with a repeated or malformed member are refused by its name" {
+  with_server(() => {
+    acme = Office.open()
+    for (earns, field) in [
+      (`{"only":{},"only":{}}`, "earns.only"),
+      (`{"only":{"skus":"p"}}`, "earns.only.skus"),
+      (`{"only":{"skus":["p",1]}}`, "earns.only.skus[1]"),
+      (`{"only":{"skus":[" "]}}`, "earns.only.skus[0]"),
+    ] {
+      reply = acme.buyer.post(acme.path("/agreements"), agreement(earns: earns))
+      expect reply.status() == 400 and reply.text_at("field") == field
+    }
+  })
+}
+
 test "an agreement can only exclude another with the same supplier, which then has to stay" {
   with_server(() => {
     acme = Office.open()

@@ -10,7 +10,7 @@ import server/http { Created, SignedIn }
 import server/verbs { Verbs }
 import ./access { Clerk }
 import ./agreements
-import ./fields { Added, Code, Day, Lines, Paging }
+import ./fields { Added, Code, Day, Lines, NewCode, Paging }
 import ./money { Money, Total }
 
 pub fn add_routes(edit router: http.Router<Text>) {
@@ -54,11 +54,12 @@ fn show_credit(_: SignedIn<Text>, edit tx: Tx, supplier: Int, id: Int) -> Credit
   Credit { heading: format.Flat(heading), lines }
 }
 
-data NewCredit is Json { number: Code, date: Day, lines: Lines<Line> }
+data NewCredit is Json { number: NewCode, date: Day, lines: Lines<Line> }
 data LineRow is Row { supplier_id: Int, credit_id: Int, line: Int, credited: Line }
 
 // The database's rule `credits_in_range` refuses one that takes back more than was credited.
 fn add_credit(clerk: Clerk, edit tx: Tx, supplier: Int, new: NewCredit) -> Created<Added> {
+  number = new.number.checked("number")
   locked = access.lock_supplier(edit tx, supplier)
   fields.refuse_future(new.date)
   agreed = agreements.ids_with(edit tx, supplier)
@@ -69,7 +70,7 @@ fn add_credit(clerk: Clerk, edit tx: Tx, supplier: Int, new: NewCredit) -> Creat
 
   added = tx.execute_one<Added>("""
     insert into {locked.credits(clerk)} (supplier_id, number, date)
-    values ({supplier}, {new.number}, {new.date})
+    values ({supplier}, {number}, {new.date})
     on conflict (supplier_id, number) do nothing returning id
     """)
     else fail error.conflict("That credit has been entered already.", code: "duplicate")

@@ -1,5 +1,6 @@
 // The inputs and replies that several routes share.
 import error
+import format
 import json { Json }
 import sql { Row }
 import time { Date }
@@ -32,6 +33,68 @@ pub Code is FromText {
 }
 
 fn in_capitals(text: Str) -> Text { unicode.upper(unicode.name_key(text)) }
+
+// A code just as it was sent, in a request that saves it. It's only of use once it's `checked`. A
+// Code itself may have any character, since older ones still have to be read and searched for.
+pub type NewCode { typed: Text }
+
+// With FromText or StandIn in place of this, one could go into a statement unchecked.
+pub NewCode is Json {
+  fn put_to(self, edit out: json.Out, _: format.Levels) { out.put_text(@typed) }
+
+  fn get_from<I: format.Reader of json.In>(edit input: I, _: format.Levels) -> NewCode? {
+    NewCode { typed: try input.text() }
+  }
+}
+
+pub fn NewCode.checked(self, field: Str) -> Code {
+  refuse_oddities(@typed, field)
+  error.check_field(field, Code.read(@typed), "needs 1 to 64 characters")
+}
+
+// Refuses what would make a code differ from another that looks the same. This takes what was sent,
+// since a Code has some spaces in place of others, and an unseen character can make one too long.
+pub fn refuse_oddities(typed: Str, field: Str) {
+  var follows_space = false
+  for character in unicode.trim(typed).chars {
+    if oddity(character, follows_space) is some(kind) {
+      fail error.with_field(error.bad_request("has {kind} ({u_plus(character)})"), field)
+    }
+
+    follows_space = character == ' '
+  }
+}
+
+fn oddity(character: Char, follows_space: Bool) -> Literal? {
+  if character == ' ' and follows_space { return "two spaces in a row" }
+  if character is ' '..='~' { return none }
+  if character.is_space() { return "whitespace that isn't an ordinary space" }
+  category = unicode.category(character)
+  if category == :dash_punctuation or character == '\u{2212}' {
+    return "a dash that isn't an ordinary hyphen"
+  }
+
+  if category == :control or category == :format or unicode.is_default_ignorable(character) {
+    return "an invisible character"
+  }
+
+  none
+}
+
+const hex_digits: [Literal; 16] = [
+  "0", "1", "2", "3", "4", "5", "6", "7", "8", "9", "A", "B", "C", "D", "E", "F",
+]
+
+// A refusal can have literals in it, but no text that's been worked out, so this goes digit by
+// digit.
+fn u_plus(character: Char) -> error.Sentence {
+  var spelled: error.Sentence = "U+"
+  for digit in Int(character).hex(4).bytes {
+    spelled = "{spelled}{hex_digits[digit.to_digit(16) else panic("that's a digit")]}"
+  }
+
+  spelled
+}
 
 // Postgres has no year 0.
 pub type Day = Date where it.year >= 1, "must be in the year 1 or later"

@@ -8,7 +8,7 @@ import server/db { Page, Tx }
 import server/http { Created, SignedIn }
 import server/verbs { Verbs }
 import ./access { Clerk, LockedSupplier }
-import ./fields { Added, Code, Day, Lines, Paging }
+import ./fields { Added, Code, Day, Lines, NewCode, Paging }
 import ./money { Amount, Money }
 
 pub fn add_routes(edit router: http.Router<Text>) {
@@ -53,28 +53,32 @@ fn show_invoice(_: SignedIn<Text>, edit tx: Tx, supplier: Int, id: Int) -> Invoi
   }
 }
 
-data NewLine is Json { sku: Code, category: Code, amount: Amount }
-data NewInvoice is Json { number: Code, date: Day, lines: Lines<NewLine> }
+data NewLine is Json { sku: NewCode, category: NewCode, amount: Amount }
+data NewInvoice is Json { number: NewCode, date: Day, lines: Lines<NewLine> }
 data LineRow is Row { supplier_id: Int, invoice_id: Int, line: Line }
 
 fn add_invoice(clerk: Clerk, edit tx: Tx, supplier: Int, new: NewInvoice) -> Created<Added> {
+  number = new.number.checked("number")
+  lines = List.filled_by(new.lines.size, at => Line {
+    line: at + 1,
+    sku: new.lines[at].sku.checked("lines[{at}].sku"),
+    category: new.lines[at].category.checked("lines[{at}].category"),
+    amount: new.lines[at].amount,
+    returned: 0,
+  })
+
   locked = access.lock_supplier(edit tx, supplier)
   fields.refuse_future(new.date)
   total: Money = new.lines.sum(line => line.amount)
   added = tx.execute_one<Added>("""
     insert into {locked.invoices(clerk)} (supplier_id, number, date, total)
-    values ({supplier}, {new.number}, {new.date}, {total})
+    values ({supplier}, {number}, {new.date}, {total})
     on conflict (supplier_id, number) do nothing returning id
     """)
     else fail error.conflict("That invoice has been entered already.", code: "duplicate")
 
   add_to_invoiced(edit tx, locked, total)
-  rows = List.filled_by(new.lines.size, at => {
-    NewLine { sku, category, amount } = new.lines[at]
-    line = Line { line: at + 1, sku, category, amount, returned: 0 }
-    LineRow { supplier_id: supplier, invoice_id: added.id, line }
-  })
-
+  rows = lines.map(line => LineRow { supplier_id: supplier, invoice_id: added.id, line })
   _ = tx.insert_all(locked.invoice_lines(clerk), rows)
   Created(added)
 }

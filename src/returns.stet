@@ -9,7 +9,7 @@ import server/db { Page, Tx }
 import server/http { Created, SignedIn }
 import server/verbs { Verbs }
 import ./access { Clerk, LockedSupplier }
-import ./fields { Added, Code, Day, Lines, Paging }
+import ./fields { Added, Code, Day, Lines, NewCode, Paging }
 import ./invoices
 import ./money { Amount, Money }
 
@@ -47,7 +47,7 @@ fn show_return(_: SignedIn<Text>, edit tx: Tx, supplier: Int, id: Int) -> Return
   Return { heading: format.Flat(heading), lines }
 }
 
-data NewReturn is Json { number: Code, date: Day, lines: Lines<Line> }
+data NewReturn is Json { number: NewCode, date: Day, lines: Lines<Line> }
 data LineRow is Row { supplier_id: Int, invoice_id: Int, return_id: Int, line: Line }
 
 fn add_return(
@@ -57,6 +57,7 @@ fn add_return(
   invoice: Int,
   new: NewReturn,
 ) -> Created<Added> {
+  number = new.number.checked("number")
   locked = access.lock_supplier(edit tx, supplier)
   if new.date < invoices.heading(edit tx, supplier, invoice).date {
     fail error.with_field(error.bad_request("That's before the goods were bought."), "date")
@@ -65,7 +66,7 @@ fn add_return(
   fields.refuse_future(new.date)
   added = tx.execute_one<Added>("""
     insert into {locked.returns(clerk)} (supplier_id, invoice_id, number, date)
-    values ({supplier}, {invoice}, {new.number}, {new.date})
+    values ({supplier}, {invoice}, {number}, {new.date})
     on conflict (supplier_id, invoice_id, number) do nothing returning id
     """)
     else fail error.conflict("That return has been entered already.", code: "duplicate")

@@ -33,8 +33,9 @@ fn refused_characters() -> Set<Int> {
 // Returns the code that would be saved, or else the refusal.
 fn outcome(typed: Str) -> Text {
   body = json.object().put("code", typed).put("name", "N").finish()
-  new = json.decode<NewSupplier>(body) catch e { return e.public_message() }
-  "{new.code}"
+  new = json.decode<NewSupplier>(body)
+  code = new.code.checked("code") catch e { return e.public_message() }
+  "{code}"
 }
 
 test "any character is refused in a code just if it's invisible, an odd space or an odd dash" {
