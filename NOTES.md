@@ -1,18 +1,7 @@
 # Notes
 
 ## Open questions for the owner
-SPEC.md is silent on these, and each changes what is claimed. The program does what is said here.
-
-1. **What is "the excess" when the lines that count aren't the lines that earn?** Every earning
-   line earns on the same share of its value. If a fifth of the counted purchases is over the
-   threshold, a fifth of the earning purchases gets the rate, whichever was bought first. So if
-   2,000 counts toward a threshold of 1,000, and 8,000 earns, the rate is paid on 4,000. The
-   alternative is to pay on no more than the 1,000 that's over.
-2. **Does landing exactly on a threshold pass it?** Yes.
-3. **What if more was claimed than is now earned?** The next claim is negative, and gives it back.
-4. **Should agreements that have ended count toward a supplier's 200?** They do, and one with claims
-   can't be deleted. So a supplier with five promotions a month can have no more after 40 months.
-   The alternative is to close settled ones, after which a late return couldn't change them.
+None.
 
 ## Rules that must always hold
 1. We claim exactly what we've earned so far, less everything we've already claimed, to the cent.
@@ -36,6 +25,9 @@ SPEC.md is silent on these, and each changes what is claimed. The program does w
   another agreement. A purchase belongs to its invoice's date.
 - A rebate is rounded once for each agreement, with half a cent going up. A rate is over 0% and at
   most 100%, to three places. Thresholds have to rise, but rates needn't.
+- Landing exactly on a threshold reaches it.
+- The excess is shared in proportion over the lines that earn, whichever was bought first. So if 2,000
+  counts toward a threshold of 1,000, and 8,000 earns, the rate is paid on 4,000.
 - An `only` that names no category or product picks out no lines.
 - Two agreements exclude each other if either one names the other. One that has reached no tier
   takes no lines, and a line that an agreement loses still counts toward its threshold.
@@ -47,6 +39,7 @@ SPEC.md is silent on these, and each changes what is claimed. The program does w
 - Quarters are calendar quarters. A buyer prepares one for all of a supplier's agreements at once,
   after it has ended. That covers purchases up to its last day, less all of their returns that have
   been entered, even later ones. An agreement with nothing to claim or give back gets no claim.
+- If more was claimed than is now earned, the next claim is negative, and gives it back.
 - The latest quarter can be prepared again, to claim what has changed. An earlier one can't.
 - Statements and reports cover all that has been entered, including the open quarter.
 - Correcting an agreement, or deleting a document, changes what's earned, and the next claim makes
@@ -65,6 +58,7 @@ SPEC.md is silent on these, and each changes what is claimed. The program does w
 - Limits: 1 MiB for a request and 5,000 lines for a document. An invoice's line is under a trillion,
   and a supplier's invoices, or an agreement's credits, add up to under ten trillion. A supplier has
   up to 200 agreements, each with up to 20 tiers and 500 codes in a list.
+- Agreements that have ended count toward the 200, since a late return must still reach them.
 - A claim, a statement or a page of a report has a minute, so a report on very large suppliers needs
   a smaller `limit`. Each copy of the server works on eight statements, lists of lines or reports at
   once. Any more wait, and get 503 if their turn doesn't come.
