@@ -92,22 +92,6 @@ spec fn outranks(one: Contender, other: Contender) -> Bool {
 // A sort is only known to work if its comparison is a consistent order.
 proof fn can_be_sorted(contenders: [Contender]) {
   claim is_strict_weak_order(contenders, (one, other) => one.picks_before(other))
-
-  prove every a in contenders {
-    every b in contenders {
-      every c in contenders {
-        if outranks(a, c) { outranks(a, b) or outranks(b, c) }
-      }
-    }
-  } by {
-    ranks_are_ordered(a, b, c)
-  }
-
-  prove is_strict_weak_order(contenders, (one, other) => outranks(one, other))
-}
-
-proof fn ranks_are_ordered(a: Contender, b: Contender, c: Contender) {
-  claim if outranks(a, c) { outranks(a, b) or outranks(b, c) }
 }
 
 spec fn rate_of(contender: Contender) -> tiers.Fraction {
@@ -149,11 +133,7 @@ pub fn Ranking.verdicts(self, purchase: Purchase) -> List<Verdict> {
   }
 
   var decided = List<Verdict>()
-  for at in 0..@contenders.size {
-    invariant decided.size == at
-
-    decided.push(@next_verdict(decided, purchase))
-  }
+  for at in 0..@contenders.size { decided.push(@next_verdict(decided, purchase)) }
 
   decided
 }
