@@ -1,7 +1,11 @@
 # Notes
 
 ## Open questions for the owner
-None.
+- Should a supplier's `written_off` in the unpaid report include its settled agreements? It does, so
+  a write-off that settles an agreement stays in sight, and the figure can exceed those listed under it.
+- Should a write-off follow money that's given back and then earned again? It doesn't. If a negative
+  claim cancels a claim that was written off, nothing is written off any more. If that rebate is later
+  earned again, rule 1 claims it, and the new claim is outstanding until a manager writes it off too.
 
 ## Rules that must always hold
 1. We claim exactly what we've earned so far, less everything we've already claimed, to the cent.
@@ -11,12 +15,18 @@ None.
 4. We never return more of a line than we bought, or enter an invoice, a return or a credit twice.
 5. A rebate is what the agreement says: nothing below the first threshold, and never more than we
    spent on the lines that earn it.
-6. Every cent that a supplier credits is matched once, and what is still unpaid is shown as unpaid.
+6. Every cent that a supplier credits is matched once or shown as unmatched, and what is neither paid
+   nor written off is shown as unpaid.
 7. Only buyers enter agreements, only clerks enter invoices, returns and credits, and only managers
-   see the reports.
+   enter write-offs and see the reports.
 8. A line is never lost to an agreement of the same priority that pays a lower rate.
 9. No new code or number has an invisible character, an odd space or an odd dash, and all that was
    saved before can still be read.
+10. Each positive claim is exactly its withdrawn, credited, written-off and outstanding parts, and none
+    of those is negative.
+11. A write-off changes nothing that's earned, claimed, credited or overpaid under an agreement. What's
+    written off is never claimed again, and never stands while that agreement has unmatched credit.
+12. Every cent that statements show as outstanding is in exactly one column of the ageing report.
 
 ## Other rules
 - There's one currency. A line's amount is what counts, so clerks enter it net of discounts and tax.
@@ -45,12 +55,29 @@ None.
 - Correcting an agreement, or deleting a document, changes what's earned, and the next claim makes
   up the difference. An invoice that has returns can't be deleted. Nor can an agreement that has
   claims or credits, or that another one names in `excludes`.
-- Each line of a credit names an agreement. Negative claims cancel that agreement's oldest claims,
-  and its credits pay the oldest that are left. A credit may come before its claim, or exceed it.
-- An agreement is settled when what it has earned, claimed and been credited are all the same.
+- A claim is due on the day it was prepared, plus the `payment_days` that its agreement had then. That's
+  0 to 365, and 30 if it's left out, even when terms are replaced. Older agreements and claims have 30.
+- Each line of a credit names an agreement, and may name one of its positive claims. A credit may come
+  before its claim, or exceed it.
+- A write-off is of one claim, has a reason of up to 200 characters, and can't be more than the claim
+  has outstanding when it's entered. Any manager may delete it. It stays listed as it was entered, even
+  if it has since been paid or withdrawn, and counts again if that payment is deleted.
+- Each agreement is matched afresh from all that's entered, in this order:
+  1. Negative claims cancel the oldest claims.
+  2. The lines that name a claim pay what's left of it. Any excess goes into a pool, with the lines
+     that name none.
+  3. A negative pool takes back those payments, newest claim first.
+  4. A claim's write-offs cover what's still left of it, and no more.
+  5. The pool pays what's outstanding, oldest claim first.
+  6. It then pays what's written off, oldest claim first. The rest is unmatched.
+- What's unpaid is earned less credited less written off, or else zero. An agreement is settled when
+  earned, claimed, and credited plus written off are all the same.
+- The ageing report has each claim with something outstanding, by its due day and then its id. A claim
+  is overdue from the day after it's due. `on` only sets the day to count to, and hides nothing.
 - A line's verdict is the first that applies of `not_eligible`, `no_tier` and `lost_to`. If it earns
   under several agreements that exclude this one, `lost_to` names the one that comes first.
-- A credit's line is negative when the supplier takes money back, which can't be more than it gave.
+- A credit's line is negative when the supplier takes money back. Neither an agreement's lines nor
+  those that name one claim can add up to less than zero.
 - The unpaid report leaves out settled agreements, and doesn't set one's overpayment against
   another's debt. The tiers report leaves out agreements that have ended.
 - Roles aren't ranks, and an account's role never changes. An admin manages accounts, and like
