@@ -1,7 +1,7 @@
 import keys
 import tasks
 import server/scenarios
-import ./office { Office, agreement, with_server }
+import ./office { Office, agreement, payable_in, with_server }
 
 with scenarios, Keys, keys.KeyChecks = office.fake_keys()
 
@@ -41,6 +41,21 @@ test "terms that make no sense are refused" {
     ] {
       expect acme.buyer.post(acme.path("/agreements"), terms).status() == 400
     }
+  })
+}
+
+test "payment days are a whole number from 0 to 365, and 30 if they're left out" {
+  with_server(() => {
+    acme = Office.open()
+    path = "/agreements/{acme.agree(agreement())}"
+    for days in ["-1", "366", "1.5"] {
+      added = acme.buyer.post(acme.path("/agreements"), payable_in(days))
+      for reply in [added, acme.buyer.put(acme.path(path), payable_in(days))] {
+        expect reply.status() == 400 and reply.text_at("field") == "payment_days"
+      }
+    }
+
+    expect acme.get(path).int_at("terms.payment_days") == 30
   })
 }
 

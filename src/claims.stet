@@ -3,7 +3,7 @@
 import error
 import json { Json }
 import sql { Row }
-import time
+import time { Date }
 import server/db { Page, Tx }
 import server/http { SignedIn }
 import server/row
@@ -28,6 +28,7 @@ pub data Claim {
   agreement_id: Int,
   quarter: Quarter,
   prepared_at: Moment,
+  due_on: Date,
   counted: Money,
   earning: Money,
   earned: Money,
@@ -38,10 +39,13 @@ pub data Claim {
 pub Claim is Json, Row
 
 // A claim is never deleted, so a repeated request can always be shown it again.
-pub Claim is row_ids.Searchable { skip quarter }
+pub Claim is row_ids.Searchable { skip quarter, due_on }
+
+// A claim has its own copy of `payment_days`, so that new terms can't move the day that it's due.
+const columns: Sql = "*, (prepared_at at time zone 'UTC')::date + payment_days as due_on"
 
 pub fn all_on(edit tx: Tx, supplier: Int) -> List<Claim> {
-  tx.all<Claim>("select * from {access.claims(supplier)} order by id")
+  tx.all<Claim>("select {columns} from {access.claims(supplier)} order by id")
 }
 
 // What there is to claim now, which is negative if more has been claimed than is earned.
@@ -72,7 +76,7 @@ fn list_claims(
   paging: Paging,
 ) -> Page<Claim> {
   access.require_supplier(edit tx, supplier)
-  var rows = access.claims(supplier)
+  var rows: sql.Rows<Claim> = "select {columns} from {access.claims(supplier)}"
   if search.quarter is some(wanted) { rows = rows.where("quarter = {wanted}") }
   tx.page<Claim>(rows, "id", paging.page())
 }
@@ -154,9 +158,11 @@ fn save(
 ) -> Claim {
   row.required(tx.execute_one<Claim>("""
     insert into {locked.claims(buyer)}
-      (supplier_id, agreement_id, quarter, counted, earning, earned, claimed_before, amount)
+      (supplier_id, agreement_id, quarter, counted, earning, earned, claimed_before, amount,
+        payment_days)
     values ({locked.id}, {standing.agreement.id}, {quarter}, {standing.counted},
-      {standing.earning}, {standing.earned}, {standing.earned - amount}, {amount})
-    returning *
+      {standing.earning}, {standing.earned}, {standing.earned - amount}, {amount},
+      {standing.agreement.terms.payment_days})
+    returning {columns}
     """))
 }

@@ -2,7 +2,7 @@ import keys
 import tasks
 import server/scenarios { move_clock }
 import server/test_db
-import ./office { Office, agreement, database_refuses, invoice, with_server }
+import ./office { Office, agreement, database_refuses, flat_rate, invoice, payable_in, with_server }
 
 with scenarios, Keys, keys.KeyChecks = office.fake_keys()
 
@@ -106,6 +106,45 @@ test "the database itself refuses a claim that doesn't add up, or a change to on
           (supplier_id, agreement_id, quarter, counted, earning, earned, claimed_before, amount)
         values (1, 1, '2026-Q2', 1500, 1500, 30, {before}, {amount})
         """)
+    }
+  })
+}
+
+test "a claim is due after the days that its agreement had when it was prepared" {
+  with_server(() => {
+    acme = Office.open()
+    path = "/agreements/{acme.agree(payable_in("0"))}"
+    for (quarter, bought_on, due_on, next_terms) in [
+      ("2026-Q1", "2026-02-10", "2027-03-01", payable_in("45")),
+      ("2026-Q2", "2026-05-10", "2027-04-15", payable_in("365")),
+      ("2026-Q3", "2026-08-10", "2028-02-29", flat_rate()),
+      ("2026-Q4", "2026-11-10", "2027-03-31", payable_in("10")),
+    ] {
+      _ = acme.buy(quarter, bought_on, [("pumps", 1000)])
+      expect acme.prepare(quarter).text_at("claims.0.due_on") == due_on
+      expect acme.buyer.put(acme.path(path), next_terms).status() == 204
+      expect acme.get("/claims?quarter={quarter}").text_at("items.0.due_on") == due_on
+    }
+
+    expect acme.get(path).int_at("terms.payment_days") == 10
+    expect acme.get("{path}/statement").text_at("claims.1.due_on") == "2027-04-15"
+  })
+}
+
+test "a claim's days are counted from the day in UTC, whatever the database's time zone" {
+  with_server(() => {
+    acme = Office.open()
+    _ = acme.agree(payable_in("1"))
+    _ = acme.buy("a", "2026-02-10", [("pumps", 1000)])
+    move_clock(14h)  // to 23:00, when it's already tomorrow in Tokyo
+    expect acme.prepare("2026-Q1").text_at("claims.0.due_on") == "2027-03-02"
+    with db.Pool = db.new_pool(), db.Db = test_db.of_scene() {
+      in_tokyo = db.snapshot(tx => {
+        _ = tx.all<Text?>("select set_config('timezone', 'Asia/Tokyo', true)")
+        all_on(edit tx, acme.supplier)
+      })
+
+      expect "{in_tokyo[0].due_on}" == "2027-03-02"
     }
   })
 }

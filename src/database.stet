@@ -205,5 +205,13 @@ pub Migrations is db.Schema {
         alter table account add check (id <> 1 or token_hash is null)
         """,
     ),
+    // A claim can't be updated, so the older ones get their days from this default.
+    db.step(
+      "add_claim_payment_days",
+      """
+        alter table claim
+          add payment_days integer not null default 30 check (payment_days between 0 and 365)
+        """,
+    ),
   ]
 }

@@ -81,6 +81,12 @@ pub fn agreement(
     .finish()
 }
 
+// 2% on everything in 2026, from the first cent.
+pub fn flat_rate() -> Text { agreement(tiers: `[{"threshold":0,"percent":2}]`) }
+
+// `days` is the member's JSON.
+pub fn payable_in(days: Str) -> Text { "{flat_rate().trim_suffix("}")},\"payment_days\":{days}}" }
+
 pub fn Office.agree(self, terms: Str) -> Int { added_id(@buyer.post(@path("/agreements"), terms)) }
 
 // Sends a document as the clerk.

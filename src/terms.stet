@@ -29,6 +29,9 @@ pub const max_agreements = 200  // for each supplier
 
 pub type AgreementIds = List<Int> where it.size <= max_agreements
 
+// How long the supplier has to pay a claim, from the day that it's prepared.
+pub type PaymentDays = Int where 0 <= it <= 365
+
 pub data Terms {
   name: Name,
   starts_on: Day,
@@ -39,6 +42,7 @@ pub data Terms {
   earns: Scope,   // what the rate is paid on
   priority: Int = 0,
   excludes: AgreementIds = [],
+  payment_days: PaymentDays = 30,
 } where starts_on <= ends_on, "can't end before it starts"
 
 pub Terms is Json { is_saved = true }
