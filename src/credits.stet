@@ -42,7 +42,7 @@ fn list_credits(_: SignedIn<Text>, edit tx: Tx, supplier: Int, paging: Paging) -
 // It's negative if the supplier takes back some of what it had credited.
 type Credited = Money where it != 0 and -money.max_total <= it <= money.max_total
 
-data Line is Json, Row { agreement_id: Int, amount: Credited }
+data Line is Json, Row { agreement_id: Int, claim_id: Int? = none, amount: Credited }
 data Credit is Json { heading: format.Flat<Heading>, lines: List<Line> }
 
 fn show_credit(_: SignedIn<Text>, edit tx: Tx, supplier: Int, id: Int) -> Credit {
@@ -57,7 +57,8 @@ fn show_credit(_: SignedIn<Text>, edit tx: Tx, supplier: Int, id: Int) -> Credit
 data NewCredit is Json { number: NewCode, date: Day, lines: Lines<Line> }
 data LineRow is Row { supplier_id: Int, credit_id: Int, line: Int, credited: Line }
 
-// The database's rule `credits_in_range` refuses one that takes back more than was credited.
+// The database's rules `credits_in_range` and `named_credits_in_range` refuse one that takes back
+// more than was credited.
 fn add_credit(clerk: Clerk, edit tx: Tx, supplier: Int, new: NewCredit) -> Created<Added> {
   number = new.number.checked("number")
   locked = access.lock_supplier(edit tx, supplier)
@@ -68,6 +69,7 @@ fn add_credit(clerk: Clerk, edit tx: Tx, supplier: Int, new: NewCredit) -> Creat
     fail error.with_field(refusal, "lines[{at}].agreement_id")
   }
 
+  check_claims(edit tx, supplier, new.lines)
   added = tx.execute_one<Added>("""
     insert into {locked.credits(clerk)} (supplier_id, number, date)
     values ({supplier}, {number}, {new.date})
@@ -81,6 +83,26 @@ fn add_credit(clerk: Clerk, edit tx: Tx, supplier: Int, new: NewCredit) -> Creat
 
   _ = tx.insert_all(locked.credit_lines(clerk), rows)
   Created(added)
+}
+
+data Payable is Row { id: Int, agreement_id: Int }
+
+fn check_claims(edit tx: Tx, supplier: Int, lines: [Line]) {
+  ids = lines.filter_map(line => line.claim_id)
+  if ids.is_empty() { return }
+  payable = Set.of(
+    tx.all<Payable>(
+      "select id, agreement_id from {access.claims(supplier)} where id = any({ids}) and amount > 0"
+    )
+  )
+
+  for at, line in lines {
+    id = line.claim_id else continue
+    if not payable.has(Payable { id, agreement_id: line.agreement_id }) {
+      refusal = error.bad_request("That isn't a positive claim under the line's agreement.")
+      fail error.with_field(refusal, "lines[{at}].claim_id")
+    }
+  }
 }
 
 fn delete_credit(clerk: Clerk, edit tx: Tx, supplier: Int, id: Int) {

@@ -1,7 +1,7 @@
 import keys
 import tasks
 import server/scenarios
-import ./office { Office, agreement, credit, with_server }
+import ./office { Office, agreement, credit, database_refuses, named_credit, with_server }
 
 with scenarios, Keys, keys.KeyChecks = office.fake_keys()
 
@@ -62,5 +62,57 @@ test "a supplier can't take back more than it credited, even in notes that arriv
     expect statuses.sorted() == [201, 409]
     expect acme.clerk.delete(acme.path("/credits/{paid}")).status() == 409
     expect acme.enter("/credits", credit("e", [(id, money.max_total)])).status() == 409
+  })
+}
+
+test "a line shows the claim that it names" {
+  with_server(() => {
+    deal = Office.open().claim_twice()
+    body = named_credit("c", [(deal.agreed, deal.q2, 400), (deal.agreed, none, 1)])
+    id = office.added_id(deal.acme.enter("/credits", body))
+    expect deal.acme.get("/credits/{id}").json_at("lines")
+      == `[{"agreement_id":1,"claim_id":2,"amount":400.00},{"agreement_id":1,"amount":1.00}]`
+  })
+}
+
+test "a line can only name a positive claim of its own agreement" {
+  with_server(() => {
+    deal = Office.open().claim_twice()
+    acme = deal.acme
+    foreign = acme.with_supplier("bolt").claim_twice().q1
+    _ = acme.send_back(deal.second_invoice, "r", "2026-08-01", [(1, 5000)])
+    negative = acme.prepare("2026-Q3").int_at("claims.0.id")
+    other = acme.agree(agreement())
+    for (agreed, named) in [
+      (other, deal.q1),
+      (deal.agreed, foreign),
+      (deal.agreed, negative),
+      (deal.agreed, 99),
+    ] {
+      body = named_credit("c", [(deal.agreed, deal.q1, 5), (agreed, named, 5)])
+      reply = acme.enter("/credits", body)
+      expect reply.status() == 400 and reply.text_at("field") == "lines[1].claim_id"
+    }
+
+    expect acme.get("/credits").int_at("items.size") == 0
+
+    _ = acme.receive("c", [(other, 5)])
+    expect database_refuses("update credit_line set claim_id = {deal.q1}")
+  })
+}
+
+test "the lines that name a claim can't add up to less than zero, even if they arrive at once" {
+  with_server(() => {
+    deal = Office.open().claim_twice()
+    _ = deal.receive("ample", 500)
+    paid = deal.receive("c", 10, names: deal.q2)
+    expect deal.credit("d", -0.01, names: deal.q1).status() == 409
+    statuses = tasks.map_index(2, i => deal.credit("d{i}", -6, names: deal.q2).status())
+    expect statuses.sorted() == [201, 409]
+    expect deal.delete_credit(paid) == 409
+
+    // It's their sum that counts, and not their order.
+    even = named_credit("e", [(deal.agreed, deal.q1, -5), (deal.agreed, deal.q1, 5)])
+    expect deal.acme.enter("/credits", even).status() == 201
   })
 }

@@ -213,5 +213,21 @@ pub Migrations is db.Schema {
           add payment_days integer not null default 30 check (payment_days between 0 and 365)
         """,
     ),
+    db.step(
+      "add_credit_line_claim",
+      """
+        alter table claim add unique (id, agreement_id);
+        alter table credit_line
+          add claim_id bigint,
+          add foreign key (claim_id, agreement_id) references claim (id, agreement_id);
+        create index credit_line_by_claim on credit_line (claim_id) where claim_id is not null
+        """,
+    ),
+    db_rules.always(
+      "named_credits_in_range",
+      "claim",
+      "(select coalesce(sum(amount), 0) from credit_line where claim_id = claim.id) >= 0",
+      message: "The lines that name a claim can't add up to less than zero.",
+    ),
   ]
 }

@@ -92,9 +92,10 @@ fn set_up_office(name: Str) -> Customer {
   _ = buyer.put(acme.path("/agreements/{spare}"), agreement(2025))
   bought = acme.buy("a", "2026-02-01", [("pumps", 1500)])
   _ = acme.buy("b", "2026-02-01", [("pumps", 1)])
-  _ = acme.prepare("2026-Q1")
+  claimed = acme.prepare("2026-Q1").int_at("claims.0.id")
   _ = acme.send_back(bought, "r", "2026-04-01", [(1, 100)])
   _ = acme.receive("c", [(id, 10)])
+  _ = acme.enter("/credits", office.named_credit("d", [(id, claimed, 5)]))
 
   Customer {
     people: [buyer, clerk, manager],

@@ -138,6 +138,38 @@ pub fn Office.receive(self, number: Str, lines: [(Int, Money)]) -> Int {
   added_id(@enter("/credits", credit(number, lines)))
 }
 
+// Each line is an agreement's id, the id of the claim that it names if any, and an amount.
+pub fn named_credit(number: Str, lines: [(Int, Int?, Money)]) -> Text {
+  document(number, "2027-02-01", lines.map(((id, named, amount)) => {
+    json.object().put("agreement_id", id).put("claim_id", named).put("amount", amount).finish()
+  }))
+}
+
+// A supplier with a flat 2%, on which we've claimed 200.00 for Q1 and then 400.00 for Q2. Its
+// numbers are the ids of the agreement, the two claims, and the invoice that earned the second.
+pub data Claimed { acme: Office, agreed: Int, q1: Int, q2: Int, second_invoice: Int }
+
+pub fn Office.claim_twice(self) -> Claimed {
+  agreed = @agree(flat_rate())
+  _ = @buy("a", "2026-02-10", [("pumps", 10_000)])
+  second_invoice = @buy("b", "2026-05-10", [("pumps", 20_000)])
+  q1 = @prepare("2026-Q1").int_at("claims.0.id")
+  q2 = @prepare("2026-Q2").int_at("claims.0.id")
+  Claimed { acme: self, agreed, q1, q2, second_invoice }
+}
+
+pub fn Claimed.credit(self, number: Str, amount: Money, names: Int? = none) -> Reply {
+  @acme.enter("/credits", named_credit(number, [(@agreed, names, amount)]))
+}
+
+pub fn Claimed.receive(self, number: Str, amount: Money, names: Int? = none) -> Int {
+  added_id(@credit(number, amount, names))
+}
+
+pub fn Claimed.delete_credit(self, id: Int) -> Int {
+  @acme.clerk.delete(@acme.path("/credits/{id}")).status()
+}
+
 // Sends a write straight to the database, as a faulty route or another program might.
 pub fn database_refuses(statement: sql.Statement) -> Bool {
   with db.Pool = db.new_pool(), db.Db = test_db.of_scene() {
