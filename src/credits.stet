@@ -32,6 +32,20 @@ pub fn totals(edit tx: Tx, supplier: Int) -> Map<Int, Total> {
   Map.of(sums, sum => (sum.agreement_id, sum.credited))
 }
 
+data NamedSum is Row { claim_id: Int, named: Total }
+
+// What the lines that name each claim add up to, by its id. Negative lines elsewhere can offset any
+// amount of these, so nothing limits the sum. It's cut off at the largest claim that there could
+// be, since what's beyond a claim is matched as if it named none.
+pub fn named_totals(edit tx: Tx, supplier: Int) -> Map<Int, Total> {
+  sums = tx.all<NamedSum>("""
+    select claim_id, least(sum(amount), {money.max_total}) as named
+    from {access.credit_lines(supplier)} where claim_id is not null group by claim_id
+    """)
+
+  Map.of(sums, sum => (sum.claim_id, sum.named))
+}
+
 data Heading is Json, Row { id: Int, number: Code, date: Date }
 
 fn list_credits(_: SignedIn<Text>, edit tx: Tx, supplier: Int, paging: Paging) -> Page<Heading> {

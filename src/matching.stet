@@ -30,6 +30,9 @@ pub fn balance(earned: Total, claimed: Total, credited: Total) -> Balance {
   }
 }
 
+// A claim's amount, and the sum of the credits' lines that name it.
+pub data Demand { amount: Money, named: Total = 0 }
+
 // What became of one claim. `withdrawn` is the part that negative claims have given back.
 pub data Settlement { withdrawn: Money, credited: Money, outstanding: Money }
 pub Settlement is Json
@@ -37,44 +40,56 @@ pub Settlement is Json
 // There's a settlement for each claim. `unmatched` is the credit that no claim has asked for.
 pub data Matched { settlements: List<Settlement>, unmatched: Money }
 
-// `amounts` are the claims, oldest first. What was given back cancels the oldest, and the credits
-// then pay the oldest that are left.
-pub fn match_credits(amounts: [Money], credited: Total) -> Matched {
-  claim result.settlements.size == amounts.size
-  claim every at, settled in result.settlements { splits(settled, amounts[at]) }
+// `demands` are oldest first, and `credited` is the sum of all lines, whether or not they name a
+// claim. NOTES.md lists the steps.
+pub fn match_credits(demands: [Demand], credited: Total) -> Matched {
+  claim result.settlements.size == demands.size
+  claim every at, settled in result.settlements { splits(settled, demands[at].amount) }
 
   // No credit is lost or used twice, and no debt is hidden or made up.
   claim result.unmatched >= 0
   claim result.settlements.sum(settled => settled.credited) + result.unmatched == credited
-  claim result.settlements.sum(settled => settled.outstanding) == max(amounts.sum() - credited, 0)
+  claim result.settlements.sum(settled => settled.outstanding)
+    == max(demands.sum(one => one.amount) - credited, 0)
 
   // What's withdrawn is just what negative claims gave back, if there was that much to cancel.
   claim result.settlements.sum(settled => settled.withdrawn)
-    == min(-amounts.sum(amount => min(amount, 0)), amounts.sum(amount => max(amount, 0)))
+    == min(-demands.sum(one => min(one.amount, 0)), demands.sum(one => max(one.amount, 0)))
 
-  claim every newer in 0..result.settlements.size {
+  claim every newer in 0..demands.size {
     every older in 0..newer {
-      waits_for(result.settlements[newer], result.settlements[older])
+      waits_for(
+        result.settlements[newer],
+        demands[newer],
+        result.settlements[older],
+        demands[older],
+      )
     }
   }
 
-  var given_back = -amounts.sum(amount => min(amount, 0))
+  // No claim is paid from the pool while another lacks what was sent for it by name.
+  claim every short in 0..demands.size {
+    every other in 0..demands.size {
+      from_pool(result.settlements[short], demands[short]) >= 0
+        or from_pool(result.settlements[other], demands[other]) <= 0
+    }
+  }
+
+  var matched = match_by_name(demands, credited)
+  matched.pay_outstanding()
+  matched
+}
+
+// Leaves the pool in `unmatched`. To take back the newest payments is to make only the oldest that
+// `credited` covers, so here the pool is never negative.
+fn match_by_name(demands: [Demand], credited: Total) -> Matched {
+  var given_back = -demands.sum(one => min(one.amount, 0))
   var unmatched: Money = credited
   var settlements = List<Settlement>()
-  for at, amount in amounts {
-    // Nothing is outstanding until both have been used up.
-    invariant given_back >= 0 and unmatched >= 0
-    invariant min(settlements.sum(settled => settled.outstanding), given_back + unmatched) == 0
-    invariant settlements.sum(settled => settled.outstanding) - given_back - unmatched
-      == amounts[..at].sum() + amounts[at..].sum(later => min(later, 0)) - credited
-    invariant every settled in settlements {
-      (given_back == 0 or settled.credited + settled.outstanding == 0)
-        and (unmatched == 0 or settled.outstanding == 0)
-    }
-
-    asked = max(amount, 0)
+  for demand in demands {
+    asked = max(demand.amount, 0)
     withdrawn = min(asked, given_back)
-    paid = min(asked - withdrawn, unmatched)
+    paid = min(min(asked - withdrawn, demand.named), unmatched)
     given_back -= withdrawn
     unmatched -= paid
     settlements.push(Settlement {
@@ -87,6 +102,15 @@ pub fn match_credits(amounts: [Money], credited: Total) -> Matched {
   Matched { settlements, unmatched }
 }
 
+fn Matched.pay_outstanding(edit self) {
+  for edit settled in @settlements {
+    paid = min(settled.outstanding, @unmatched)
+    settled.outstanding -= paid
+    settled.credited += paid
+    @unmatched -= paid
+  }
+}
+
 spec fn splits(settled: Settlement, amount: Money) -> Bool {
   settled.withdrawn >= 0
     and settled.credited >= 0
@@ -94,9 +118,17 @@ spec fn splits(settled: Settlement, amount: Money) -> Bool {
     and settled.withdrawn + settled.credited + settled.outstanding == max(amount, 0)
 }
 
-// Nothing of a claim is withdrawn while any of an older one stands, and nothing of it is paid while
-// an older one is outstanding.
-spec fn waits_for(newer: Settlement, older: Settlement) -> Bool {
+// What a claim has from the pool, in cents. It's negative if the pool took some of its payment
+// back.
+spec fn from_pool(settled: Settlement, demand: Demand) -> Int {
+  left = max(demand.amount.units, 0) - settled.withdrawn.units
+  settled.credited.units - min(demand.named.units, left)
+}
+
+// Nothing of a claim is withdrawn while any of an older one stands. It keeps no payment if some of
+// an older one's is taken back, and the pool pays nothing of it while an older one is outstanding.
+spec fn waits_for(newer: Settlement, its: Demand, older: Settlement, theirs: Demand) -> Bool {
   (newer.withdrawn == 0 or older.credited + older.outstanding == 0)
-    and (newer.credited == 0 or older.outstanding == 0)
+    and (newer.credited == 0 or from_pool(older, theirs) >= 0)
+    and (from_pool(newer, its) <= 0 or older.outstanding == 0)
 }

@@ -4,6 +4,7 @@
 import json { Json }
 import keys
 import random { Rng }
+import time { Date }
 import server/scenarios { Reply }
 import ./money { Money }
 import ./office { Office, added_id, with_server }
@@ -11,6 +12,10 @@ import ./office { Office, added_id, with_server }
 with scenarios, Keys, keys.KeyChecks = office.fake_keys()
 
 const today: Str = "2027-03-01"
+
+fn days_from_today(count: Int) -> Date {
+  Date.parse(today)?.plus_days(count) else panic("that's a date")
+}
 
 // Few enough that purchases often fall on the edge of a period or a quarter.
 const days: List<Text> = [
@@ -40,11 +45,14 @@ data Terms is Json {
   earns: Scope,
   priority: Int,
   excludes: List<Int>,
+  payment_days: Int,
 }
 
 data Claim is Json {
+  id: Int,
   agreement_id: Int,
   quarter: Text,
+  due_on: Date,
   counted: Money,
   earning: Money,
   earned: Money,
@@ -57,7 +65,7 @@ data Item is Json { sku: Text, category: Text, amount: Money }
 data Invoice { id: Int, day: Text, items: List<Item> }
 data Returned is Json { line: Int, amount: Money }
 data Return { id: Int, invoice: Int, parts: List<Returned> }
-data Credited is Json { agreement_id: Int, amount: Money }
+data Credited is Json { agreement_id: Int, claim_id: Int?, amount: Money }
 data Credit { id: Int, parts: List<Credited> }
 
 // One supplier's records.
@@ -160,6 +168,14 @@ fn Model.credited(self, deal: Int) -> Int {
   parts.filter(part => part.agreement_id == deal).sum(part => part.amount.units)
 }
 
+// The sum of an agreement's lines that name this claim, or that name none.
+fn Model.naming(self, deal: Int, named: Int?) -> Money {
+  parts = @credits.flat_map(credit => credit.parts)
+  parts
+    .filter(part => part.agreement_id == deal and part.claim_id == named)
+    .sum(part => part.amount)
+}
+
 // ## What the office does
 
 fn pick<T: Copy>(edit rng: Rng, choices: [T]) -> T { copy choices[rng.below(choices.size)] }
@@ -195,6 +211,7 @@ fn random_terms(edit rng: Rng, others: [Deal]) -> Terms {
     earns: random_scope(edit rng),
     priority: rng.below(3) - 1,
     excludes: others.filter(_ => rng.below(2) == 0).map(other => other.id),
+    payment_days: pick(edit rng, [0, 1, 30, 365, rng.below(100)]),
   }
 }
 
@@ -271,7 +288,9 @@ fn Model.delete_return(edit self, edit rng: Rng) {
   @returns.retain(one => one.id != id)
 }
 
-fn Model.has_taken_back_too_much(self) -> Bool { @deals.any(deal => @credited(deal.id) < 0) }
+fn Model.has_taken_back_too_much(self) -> Bool {
+  @deals.any(deal => @credited(deal.id) < 0 or deal.claims.any(one => @naming(deal.id, one.id) < 0))
+}
 
 fn Model.receive(edit self, edit rng: Rng) {
   lines = @lines()
@@ -280,7 +299,9 @@ fn Model.receive(edit self, edit rng: Rng) {
     (credited, some_cents) = (@credited(deal.id), 1 + rng.below(500))
     choices = [some_cents, some_cents, -some_cents, -credited, @earned(deal, lines) - credited]
     cents = pick(edit rng, choices.filter(choice => choice != 0))
-    Credited { agreement_id: deal.id, amount: Money.units(cents) }
+    payable = deal.claims.filter(one => one.amount > 0).map(one => one.id)
+    claim_id = if payable.is_empty() or rng.below(3) == 0 { none } else { pick(edit rng, payable) }
+    Credited { agreement_id: deal.id, claim_id, amount: Money.units(cents) }
   })
 
   body = @document(pick(edit rng, days), json.encode(parts))
@@ -316,8 +337,10 @@ fn Model.prepare(edit self, quarter: Int) {
     earned = Money.units(@earned(deal, lines))
     if earned == deal.claimed() { continue }
     due = Claim {
+      id: reply.int_at("claims.{expected.size}.id"),
       agreement_id: deal.id,
       quarter: "2026-Q{quarter}",
+      due_on: days_from_today(deal.terms.payment_days),
       counted: Money.units(deal.terms.counted(lines)),
       earning: Money.units(@earning(deal, lines)),
       earned,
@@ -392,10 +415,15 @@ fn Model.balance(self, deal: Deal) -> Balance {
 
 data Settlement is Json { withdrawn: Money = 0, credited: Money = 0, outstanding: Money }
 
+fn Settlement.pay(edit self, amount: Money) {
+  @credited += amount
+  @outstanding -= amount
+}
+
 // Returns each claim's settlement, and the credit that's left over.
-fn Deal.settle(self, credited: Money) -> (List<Settlement>, Money) {
-  var settlements = @claims.map(one => Settlement { outstanding: max(one.amount, 0) })
-  for negative in @claims.filter(one => one.amount < 0) {
+fn Model.settle(self, deal: Deal) -> (List<Settlement>, Money) {
+  var settlements = deal.claims.map(one => Settlement { outstanding: max(one.amount, 0) })
+  for negative in deal.claims.filter(one => one.amount < 0) {
     var left = -negative.amount
     for edit oldest in settlements {
       part = min(left, oldest.outstanding)
@@ -405,14 +433,28 @@ fn Deal.settle(self, credited: Money) -> (List<Settlement>, Money) {
     }
   }
 
-  var left = credited
-  for edit oldest in settlements {
-    oldest.credited = min(left, oldest.outstanding)
-    oldest.outstanding -= oldest.credited
-    left -= oldest.credited
+  var pool = @naming(deal.id, none)
+  for at, one in deal.claims {
+    named = @naming(deal.id, one.id)
+    part = min(named, settlements[at].outstanding)
+    settlements[at].pay(part)
+    pool += named - part
   }
 
-  (settlements, left)
+  for at in reverse 0..settlements.size {
+    if pool >= 0 { break }
+    part = min(-pool, settlements[at].credited)
+    settlements[at].pay(-part)
+    pool += part
+  }
+
+  for edit oldest in settlements {
+    part = min(pool, oldest.outstanding)
+    oldest.pay(part)
+    pool -= part
+  }
+
+  (settlements, pool)
 }
 
 fn Model.compare_statement(self, deal: Deal) {
@@ -422,7 +464,7 @@ fn Model.compare_statement(self, deal: Deal) {
   expect json.decode<Balance>(reply.body) == balance
   expect shown<List<Claim>>(reply, "claims") == deal.claims
   expect (shown<List<Settlement>>(reply, "claims"), shown<Money>(reply, "unmatched_credit"))
-    == deal.settle(balance.credited)
+    == @settle(deal)
 }
 
 data DecidedLine is Json {
@@ -501,6 +543,7 @@ test "a year of agreements, purchases, returns, claims and credits agrees with a
         for _ in 0..2 { model.send_back(edit rng) }
         model.receive(edit rng)
         model.prepare(quarter)
+        for _ in 0..2 { model.receive(edit rng) }
         model.compare(edit rng)
 
         // The quarter is prepared again after some changes, or else an earlier one is refused.

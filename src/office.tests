@@ -170,6 +170,22 @@ pub fn Claimed.delete_credit(self, id: Int) -> Int {
   @acme.clerk.delete(@acme.path("/credits/{id}")).status()
 }
 
+pub fn Claimed.statement(self) -> Reply { @acme.get("/agreements/{@agreed}/statement") }
+
+// What Q1 and then Q2 have withdrawn, credited and outstanding, as "(0, 50, 150) (0, 400, 0)".
+pub fn Claimed.parts(self) -> Text {
+  shown = @statement()
+  [0, 1]
+    .map(at => {
+      figures = ["withdrawn", "credited", "outstanding"].map(
+        name => shown.json_at("claims.{at}.{name}").replace(".00", "")
+      )
+
+      "({figures.join(", ")})"
+    })
+    .join(" ")
+}
+
 // Sends a write straight to the database, as a faulty route or another program might.
 pub fn database_refuses(statement: sql.Statement) -> Bool {
   with db.Pool = db.new_pool(), db.Db = test_db.of_scene() {

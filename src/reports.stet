@@ -39,8 +39,8 @@ fn report_unpaid(_: Manager, paging: Paging) -> Page<Debts> {
 }
 
 fn debts_of(supplier: Supplier, positions: [Position]) -> Debts {
-  claim result.unpaid == positions.sum(one => max(one.standing.earned - one.credited, 0))
-  claim result.overpaid == positions.sum(one => max(one.credited - one.standing.earned, 0))
+  claim result.unpaid == positions.sum(one => max(one.standing.earned - one.ledger.credited, 0))
+  claim result.overpaid == positions.sum(one => max(one.ledger.credited - one.standing.earned, 0))
   claim result.agreements.map(listed => listed.agreement_id)
     == positions.filter(one => not is_settled(one)).map(one => one.standing.agreement.id)
 
@@ -61,8 +61,9 @@ fn debts_of(supplier: Supplier, positions: [Position]) -> Debts {
 }
 
 spec fn is_settled(position: Position) -> Bool {
-  position.standing.earned == position.credited
-    and position.claims.sum(one => one.amount.units) == position.credited.units
+  position.standing.earned == position.ledger.credited
+    and position.ledger.entries.sum(entry => entry.prepared.amount.units)
+      == position.ledger.credited.units
 }
 
 data Target is Json {

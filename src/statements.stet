@@ -9,11 +9,11 @@ import server/owned
 import server/slots
 import server/verbs { Verbs }
 import ./claims { Claim }
-import ./credits
 import ./earnings { Standing, Verdict }
 import ./fields { Code, Day }
+import ./ledgers { Ledger }
 import ./matching { Balance, Settlement }
-import ./money { Money, Total }
+import ./money { Money }
 import ./purchases
 import ./tiers { NextTier, Tier }
 
@@ -41,22 +41,22 @@ pub fn progress(standing: Standing) -> Progress {
 }
 
 // An agreement's purchases, claims and credits, as they are now.
-pub data Position { standing: Standing, claims: List<Claim>, credited: Total }
+pub data Position { standing: Standing, ledger: Ledger }
 
 pub fn positions(edit tx: Tx, supplier: Int) -> List<Position> {
-  (prepared, credited) = (claims.all_on(edit tx, supplier), credits.totals(edit tx, supplier))
+  by_agreement = ledgers.all_with(edit tx, supplier)
   purchases.standings_now(edit tx, supplier).map(standing => Position {
-    claims: prepared.filter(one => one.agreement_id == standing.agreement.id),
-    credited: credited.get(standing.agreement.id) else 0,
+    ledger: by_agreement.get(standing.agreement.id) else Ledger {},
     standing,
   })
 }
 
 pub fn Position.balance(self) -> Balance {
-  claim result.earned == @standing.earned and result.credited == @credited
-  claim result.claimed == @claims.sum(one => one.amount)
+  claim result.earned == @standing.earned and result.credited == @ledger.credited
+  claim result.claimed == @ledger.entries.sum(entry => entry.prepared.amount)
 
-  matching.balance(@standing.earned, @claims.sum(one => one.amount), @credited)
+  claimed = @ledger.entries.sum(entry => entry.prepared.amount)
+  matching.balance(@standing.earned, claimed, @ledger.credited)
 }
 
 data SettledClaim is Json { prepared: format.Flat<Claim>, settlement: format.Flat<Settlement> }
@@ -72,13 +72,13 @@ data Statement is Json {
 fn show_statement(_: SignedIn<Text>, supplier: Int, id: Int) -> Statement {
   all = in_turn(tx => positions(edit tx, supplier))
   position = error.found(all.first_where(one => one.standing.agreement.id == id))
-  matched = matching.match_credits(position.claims.map(one => one.amount), position.credited)
+  matched = position.ledger.matched()
   Statement {
     progress: format.Flat(progress(position.standing)),
     earning: position.standing.earning,
     balance: format.Flat(position.balance()),
-    claims: List.filled_by(position.claims.size, at => SettledClaim {
-      prepared: format.Flat(position.claims[at]),
+    claims: List.filled_by(position.ledger.entries.size, at => SettledClaim {
+      prepared: format.Flat(position.ledger.entries[at].prepared),
       settlement: format.Flat(matched.settlements[at]),
     }),
     unmatched_credit: matched.unmatched,
