@@ -30,11 +30,19 @@ pub fn balance(earned: Total, claimed: Total, credited: Total) -> Balance {
   }
 }
 
-// A claim's amount, and the sum of the credits' lines that name it.
-pub data Demand { amount: Money, named: Total = 0 }
+// A claim's amount, and the sums of the credits' lines that name it and of its write-offs.
+pub data Demand { amount: Money, named: Total = 0, write_offs: Total = 0 }
 
 // What became of one claim. `withdrawn` is the part that negative claims have given back.
-pub data Settlement { withdrawn: Money, credited: Money, outstanding: Money }
+// `written_off` is less than its write-offs if some of what they covered was since paid or
+// withdrawn.
+pub data Settlement {
+  withdrawn: Money,
+  credited: Money,
+  written_off: Money = 0,
+  outstanding: Money,
+}
+
 pub Settlement is Json
 
 // There's a settlement for each claim. `unmatched` is the credit that no claim has asked for.
@@ -49,7 +57,7 @@ pub fn match_credits(demands: [Demand], credited: Total) -> Matched {
   // No credit is lost or used twice, and no debt is hidden or made up.
   claim result.unmatched >= 0
   claim result.settlements.sum(settled => settled.credited) + result.unmatched == credited
-  claim result.settlements.sum(settled => settled.outstanding)
+  claim result.settlements.sum(settled => settled.written_off + settled.outstanding)
     == max(demands.sum(one => one.amount) - credited, 0)
 
   // What's withdrawn is just what negative claims gave back, if there was that much to cancel.
@@ -75,13 +83,29 @@ pub fn match_credits(demands: [Demand], credited: Total) -> Matched {
     }
   }
 
+  // We never give up more than a manager wrote off, and never chase what one did.
+  claim every at, settled in result.settlements {
+    settled.written_off <= demands[at].write_offs
+      and (settled.outstanding == 0 or settled.written_off == demands[at].write_offs)
+  }
+
+  // The pool only pays what's written off once nothing is outstanding, and pays all of that before
+  // any credit is unmatched.
+  claim every at, settled in result.settlements {
+    recovered(settled, demands[at]) == 0
+      or every other in result.settlements { other.outstanding == 0 }
+  }
+
+  claim every settled in result.settlements { result.unmatched == 0 or settled.written_off == 0 }
+
   var matched = match_by_name(demands, credited)
   matched.pay_outstanding()
+  matched.pay_written_off()
   matched
 }
 
-// Leaves the pool in `unmatched`. To take back the newest payments is to make only the oldest that
-// `credited` covers, so here the pool is never negative.
+// This takes the first four steps, and leaves the pool in `unmatched`. To take back the newest
+// payments is to make only the oldest that `credited` covers, so here the pool is never negative.
 fn match_by_name(demands: [Demand], credited: Total) -> Matched {
   var given_back = -demands.sum(one => min(one.amount, 0))
   var unmatched: Money = credited
@@ -90,12 +114,14 @@ fn match_by_name(demands: [Demand], credited: Total) -> Matched {
     asked = max(demand.amount, 0)
     withdrawn = min(asked, given_back)
     paid = min(min(asked - withdrawn, demand.named), unmatched)
+    written_off = min(asked - withdrawn - paid, demand.write_offs)
     given_back -= withdrawn
     unmatched -= paid
     settlements.push(Settlement {
       withdrawn,
       credited: paid,
-      outstanding: asked - withdrawn - paid,
+      written_off,
+      outstanding: asked - withdrawn - paid - written_off,
     })
   }
 
@@ -111,11 +137,22 @@ fn Matched.pay_outstanding(edit self) {
   }
 }
 
+fn Matched.pay_written_off(edit self) {
+  for edit settled in @settlements {
+    paid = min(settled.written_off, @unmatched)
+    settled.written_off -= paid
+    settled.credited += paid
+    @unmatched -= paid
+  }
+}
+
 spec fn splits(settled: Settlement, amount: Money) -> Bool {
   settled.withdrawn >= 0
     and settled.credited >= 0
+    and settled.written_off >= 0
     and settled.outstanding >= 0
-    and settled.withdrawn + settled.credited + settled.outstanding == max(amount, 0)
+    and settled.withdrawn + settled.credited + settled.written_off + settled.outstanding
+      == max(amount, 0)
 }
 
 // What a claim has from the pool, in cents. It's negative if the pool took some of its payment
@@ -125,10 +162,18 @@ spec fn from_pool(settled: Settlement, demand: Demand) -> Int {
   settled.credited.units - min(demand.named.units, left)
 }
 
+// How much the pool has paid of what a claim's write-offs would have covered, in cents.
+spec fn recovered(settled: Settlement, demand: Demand) -> Int {
+  left = settled.written_off.units + settled.outstanding.units + max(from_pool(settled, demand), 0)
+  min(demand.write_offs.units, left) - settled.written_off.units
+}
+
 // Nothing of a claim is withdrawn while any of an older one stands. It keeps no payment if some of
 // an older one's is taken back, and the pool pays nothing of it while an older one is outstanding.
+// What's written off is paid in the same order.
 spec fn waits_for(newer: Settlement, its: Demand, older: Settlement, theirs: Demand) -> Bool {
-  (newer.withdrawn == 0 or older.credited + older.outstanding == 0)
+  (newer.withdrawn == 0 or older.credited + older.written_off + older.outstanding == 0)
     and (newer.credited == 0 or from_pool(older, theirs) >= 0)
     and (from_pool(newer, its) <= 0 or older.outstanding == 0)
+    and (recovered(newer, its) == 0 or older.written_off == 0)
 }

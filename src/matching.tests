@@ -45,6 +45,55 @@ test "a negative pool takes back named payments from the newest claim first" {
   }
 }
 
+test "the pool pays what's written off last, and oldest first" {
+  demands = [Demand { amount: 100, write_offs: 30 }, Demand { amount: 50, write_offs: 20 }]
+  cases: List<(Total, List<Money>)> = [
+    (0, [30, 20]),
+    (100, [30, 20]),
+    (100.01, [29.99, 20]),
+    (135, [0, 15]),
+    (151, [0, 0]),
+  ]
+
+  for (credited, written_off) in cases {
+    expect match_credits(demands, credited).settlements.map(one => one.written_off) == written_off
+  }
+}
+
+test "write-offs cover only what negative claims and named payments have left" {
+  demands = [Demand { amount: 100, named: 50, write_offs: 60 }, Demand { amount: -20 }]
+  expect match_credits(demands, 50).settlements[0]
+    == Settlement { withdrawn: 20, credited: 50, written_off: 30, outstanding: 0 }
+
+  // What the pool takes back is covered too.
+  expect match_credits(demands, 10).settlements[0]
+    == Settlement { withdrawn: 20, credited: 10, written_off: 60, outstanding: 10 }
+}
+
+fn cents(count: u8) -> Total { Money.units(count) }
+
+test "writing off what's outstanding moves just that much, and changes nothing else" (
+  drawn: [(i8, u8, u8); 5],
+  credited: u8,
+) {
+  demands = drawn.map(((amount, named, write_offs)) => Demand {
+    amount: Money.units(amount + 64),
+    named: cents(named / 4),
+    write_offs: cents(write_offs / 8),
+  })
+
+  before = match_credits(demands, cents(credited))
+  for at, settled in before.settlements {
+    for amount in [min(settled.outstanding, 0.01), settled.outstanding] {
+      var entered = copy demands, expected = copy before
+      entered[at].write_offs += amount
+      expected.settlements[at].written_off += amount
+      expected.settlements[at].outstanding -= amount
+      expect match_credits(entered, cents(credited)) == expected
+    }
+  }
+}
+
 test "credit beyond what's claimed stays unmatched" {
   expect match_unnamed([], 5).unmatched == 5
   expect match_unnamed([100, -30], 100).unmatched == 30
