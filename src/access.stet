@@ -70,7 +70,7 @@ pub Clerk is verbs.Caller<Text> {
   }
 }
 
-pub check Manager {}
+pub check Manager { pub id: Text }
 
 pub Manager is verbs.Caller<Text> {
   checks = ["manager"]
@@ -78,7 +78,7 @@ pub Manager is verbs.Caller<Text> {
     claim succeeds == (by.role == Int(Role.manager))
 
     require_role(by, :manager)
-    Manager {}
+    Manager { id: by.id }
   }
 }
 
@@ -210,4 +210,15 @@ pub fn credit_lines(supplier: Int) -> sql.Rows<CreditLines> {
 
 pub fn LockedSupplier.credit_lines(self, _: Clerk) -> sql.Writable<CreditLines, sql.Everyone> {
   CreditLines.rows().restrict_to("supplier_id = {@id}")
+}
+
+pub type WriteOffs {}
+WriteOffs is tables.Shared { name = "write_off" }
+
+pub fn write_offs(supplier: Int) -> sql.Rows<WriteOffs> {
+  WriteOffs.rows().where("supplier_id = {supplier}").read_only()
+}
+
+pub fn LockedSupplier.write_offs(self, _: Manager) -> sql.Writable<WriteOffs, sql.Everyone> {
+  WriteOffs.rows().restrict_to("supplier_id = {@id}")
 }

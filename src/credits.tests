@@ -121,15 +121,15 @@ test "a credit pays the claim that it names, and any excess pays the oldest" {
   with_server(() => {
     deal = Office.open().claim_twice()
     named = deal.receive("a", 400, names: deal.q2)
-    expect deal.parts() == "(0, 0, 200) (0, 400, 0)"
+    expect deal.parts() == "(0, 0, 0, 200) (0, 400, 0, 0)"
 
     expect deal.delete_credit(named) == 204
     unnamed = deal.receive("b", 400)
-    expect deal.parts() == "(0, 200, 0) (0, 200, 200)"
+    expect deal.parts() == "(0, 200, 0, 0) (0, 200, 0, 200)"
 
     expect deal.delete_credit(unnamed) == 204
     _ = deal.receive("c", 450, names: deal.q2)
-    expect deal.parts() == "(0, 50, 150) (0, 400, 0)"
+    expect deal.parts() == "(0, 50, 0, 150) (0, 400, 0, 0)"
   })
 }
 
@@ -139,14 +139,14 @@ test "money that's taken back comes out of the pool, and then out of named payme
     first = deal.receive("a", 400, names: deal.q2)
     _ = deal.receive("b", 100)
     _ = deal.receive("c", -150)
-    expect deal.parts() == "(0, 0, 200) (0, 350, 50)"
+    expect deal.parts() == "(0, 0, 0, 200) (0, 350, 0, 50)"
 
     expect deal.credit("d", -0.01, names: deal.q1).status() == 409
     _ = deal.receive("d", -100, names: deal.q2)
-    expect deal.parts() == "(0, 0, 200) (0, 250, 150)"
+    expect deal.parts() == "(0, 0, 0, 200) (0, 250, 0, 150)"
 
     _ = deal.receive("e", 500)
-    expect deal.parts() == "(0, 200, 0) (0, 400, 0)"
+    expect deal.parts() == "(0, 200, 0, 0) (0, 400, 0, 0)"
     expect deal.statement().json_at("unmatched_credit") == "150.00"
     expect deal.delete_credit(first) == 409
   })
@@ -162,6 +162,6 @@ test "lines that name a claim may add up to more than any total, if others offse
     }
 
     _ = deal.receive("c", 450)
-    expect deal.parts() == "(0, 50, 150) (0, 400, 0)"
+    expect deal.parts() == "(0, 50, 0, 150) (0, 400, 0, 0)"
   })
 }

@@ -229,5 +229,31 @@ pub Migrations is db.Schema {
       "(select coalesce(sum(amount), 0) from credit_line where claim_id = claim.id) >= 0",
       message: "The lines that name a claim can't add up to less than zero.",
     ),
+    db.step(
+      "create_write_off",
+      """
+        alter table claim add unique (supplier_id, id);
+        drop index claim_by_supplier;
+        create table write_off (
+          id bigserial primary key,
+          supplier_id bigint not null,
+          claim_id bigint not null,
+          amount numeric(15, 2) not null check (amount > 0),
+          reason text not null,
+          account_id bigint not null references account,
+          date date not null,
+          foreign key (supplier_id, claim_id) references claim (supplier_id, id));
+        create index write_off_by_supplier on write_off (supplier_id, id);
+        create index write_off_by_claim on write_off (claim_id)
+        """,
+    ),
+    db_rules.always(
+      "write_offs_in_range",
+      "claim",
+      """
+        (select coalesce(sum(write_off.amount), 0) from write_off where claim_id = claim.id)
+          <= greatest(claim.amount, 0)
+        """,
+    ),
   ]
 }

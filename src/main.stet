@@ -21,6 +21,7 @@ import ./reports
 import ./returns
 import ./statements
 import ./suppliers
+import ./write_offs
 
 // The claims on `prepare_claims` therefore cover every claim that's saved.
 claim never uses access.LockedSupplier.claims except [claims.save]
@@ -36,7 +37,9 @@ claim before access.lock_supplier(_, _) inside agreements.add_agreement,
     returns.delete_return,
     credits.add_credit,
     credits.delete_credit,
-    claims.prepare_claims {
+    claims.prepare_claims,
+    write_offs.add_write_off,
+    write_offs.delete_write_off {
   access.agreements never called
     and access.invoices never called
     and access.invoice_lines never called
@@ -45,6 +48,7 @@ claim before access.lock_supplier(_, _) inside agreements.add_agreement,
     and access.claims never called
     and access.credits never called
     and access.credit_lines never called
+    and access.write_offs never called
 }
 
 fn add_routes(edit router: http.Router<Text>) {
@@ -54,13 +58,14 @@ fn add_routes(edit router: http.Router<Text>) {
   returns.add_routes(edit router)
   credits.add_routes(edit router)
 
-  // These read all of a supplier's agreements, and most of them add up all of its purchases.
+  // These read all of a supplier's agreements or claims, and most add up all of its purchases.
   router.with(
     http.Options { cpu: 30s, time_limit: purchases.time_limit, memory: 1 << 30 },
     group => {
       agreements.add_routes(edit group)
       statements.add_routes(edit group)
       claims.add_routes(edit group)
+      write_offs.add_routes(edit group)
       reports.add_routes(edit group)
     },
   )

@@ -58,7 +58,8 @@ test "every role can read a supplier's records, and so can an admin" {
     bought = acme.buy("a", "2026-02-01", [("pumps", 1500)])
     returned = acme.send_back(bought, "r", "2026-04-01", [(1, 100)])
     credited = acme.receive("c", [(id, 10)])
-    _ = acme.prepare("2026-Q1")
+    claimed = acme.prepare("2026-Q1").int_at("claims.0.id")
+    written_off = office.added_id(acme.write_off(claimed, 1))
     records: List<Text> = [
       "/agreements",
       "/agreements/{id}",
@@ -71,6 +72,8 @@ test "every role can read a supplier's records, and so can an admin" {
       "/credits",
       "/credits/{credited}",
       "/claims",
+      "/write-offs",
+      "/write-offs/{written_off}",
     ]
 
     for record in records {
@@ -96,6 +99,7 @@ fn set_up_office(name: Str) -> Customer {
   _ = acme.send_back(bought, "r", "2026-04-01", [(1, 100)])
   _ = acme.receive("c", [(id, 10)])
   _ = acme.enter("/credits", office.named_credit("d", [(id, claimed, 5)]))
+  _ = acme.write_off(claimed, 1)
 
   Customer {
     people: [buyer, clerk, manager],
@@ -113,7 +117,7 @@ fn set_up_office(name: Str) -> Customer {
         clerk,
         "POST PUT DELETE /suppliers/* except /suppliers/:supplier/invoices/* /suppliers/:supplier/returns/* /suppliers/:supplier/credits/*",
       ),
-      (manager, "POST PUT DELETE /*"),
+      (manager, "POST PUT DELETE /* except /suppliers/:supplier/write-offs/*"),
       (admin(), "POST PUT DELETE /suppliers/*"),
     ],
   }
@@ -202,6 +206,7 @@ test "each list has the same items when it's read one at a time" {
     }
 
     _ = acme.prepare("2026-Q1")
+    for claimed in [1, 2] { _ = acme.write_off(claimed, 1) }
     records: List<Text> = [
       "/agreements",
       "/agreements/1/lines",
@@ -209,6 +214,7 @@ test "each list has the same items when it's read one at a time" {
       "/invoices/{bought}/returns",
       "/credits",
       "/claims",
+      "/write-offs",
     ]
 
     for path in records.map(rest => acme.path(rest))

@@ -170,14 +170,27 @@ pub fn Claimed.delete_credit(self, id: Int) -> Int {
   @acme.clerk.delete(@acme.path("/credits/{id}")).status()
 }
 
+pub fn write_off(claim_id: Int, amount: Money, reason: Str = "Paid short") -> Text {
+  json.object().put("claim_id", claim_id).put("amount", amount).put("reason", reason).finish()
+}
+
+pub fn Office.write_off(self, claim_id: Int, amount: Money) -> Reply {
+  @manager.post(@path("/write-offs"), write_off(claim_id, amount))
+}
+
+pub fn Office.delete_write_off(self, id: Int) -> Int {
+  @manager.delete(@path("/write-offs/{id}")).status()
+}
+
 pub fn Claimed.statement(self) -> Reply { @acme.get("/agreements/{@agreed}/statement") }
 
-// What Q1 and then Q2 have withdrawn, credited and outstanding, as "(0, 50, 150) (0, 400, 0)".
+// What Q1 and then Q2 have withdrawn, credited, written off and outstanding, as in
+// "(0, 50, 0, 150) (0, 400, 0, 0)".
 pub fn Claimed.parts(self) -> Text {
   shown = @statement()
   [0, 1]
     .map(at => {
-      figures = ["withdrawn", "credited", "outstanding"].map(
+      figures = ["withdrawn", "credited", "written_off", "outstanding"].map(
         name => shown.json_at("claims.{at}.{name}").replace(".00", "")
       )
 

@@ -1,0 +1,121 @@
+import keys
+import tasks
+import server/scenarios
+import ./office { Office, admin, database_refuses, hire, with_server, write_off }
+
+with scenarios, Keys, keys.KeyChecks = office.fake_keys()
+
+test "a write-off shows what was entered, by whom and when, until a manager deletes it" {
+  with_server(() => {
+    deal = Office.open().claim_twice()
+    acme = deal.acme
+    body = write_off(deal.q2, 0.50, reason: " Agreed by phone ")
+    id = office.added_id(hire("max", "manager").post(acme.path("/write-offs"), body))
+    shown = acme.get("/write-offs/{id}").body
+    expect shown
+      == `{"id":1,"claim_id":2,"amount":0.50,"reason":" Agreed by phone ","account_id":5,"date":"2027-03-01"}`
+    expect acme.get("/write-offs").json_at("items") == "[{shown}]"
+
+    expect deal.acme.delete_write_off(id) == 204
+    expect acme.get("/write-offs/{id}").status() == 404 and deal.acme.delete_write_off(id) == 404
+  })
+}
+
+test "a write-off is only found under its own supplier" {
+  with_server(() => {
+    deal = Office.open().claim_twice()
+    id = office.added_id(deal.acme.write_off(deal.q1, 1))
+    other = deal.acme.with_supplier("bolt").claim_twice()
+    expect other.acme.get("/write-offs/{id}").status() == 404
+      and other.acme.delete_write_off(id) == 404
+    expect other.acme.get("/write-offs").int_at("items.size") == 0
+    expect deal.acme.get("/write-offs/{id}").status() == 200
+
+    expect deal.acme.manager.get("/suppliers/99/write-offs").status() == 404
+    expect deal.acme.manager.post("/suppliers/99/write-offs", write_off(deal.q1, 1)).status() == 404
+  })
+}
+
+test "a write-off needs an amount, a reason and one of its supplier's claims" {
+  with_server(() => {
+    deal = Office.open().claim_twice()
+    foreign = deal.acme.with_supplier("bolt").claim_twice().q1
+    for (body, field) in [
+      (write_off(deal.q1, 0), "amount"),
+      (write_off(deal.q1, -1), "amount"),
+      (write_off(deal.q1, 1, reason: " \u{a0}"), "reason"),
+      (write_off(deal.q1, 1, reason: "é".repeat(201)), "reason"),
+      (write_off(foreign, 1), "claim_id"),
+      (write_off(99, 1), "claim_id"),
+    ] {
+      reply = deal.acme.manager.post(deal.acme.path("/write-offs"), body)
+      expect reply.status() == 400 and reply.text_at("field") == field
+    }
+
+    longest = write_off(deal.q1, 1, reason: "é".repeat(200))
+    expect deal.acme.manager.post(deal.acme.path("/write-offs"), longest).status() == 201
+  })
+}
+
+test "only a manager writes off, and only what's outstanding" {
+  with_server(() => {
+    deal = Office.open().claim_twice()
+    acme = deal.acme
+    _ = deal.receive("c", 150, names: each(some(deal.q1), none))
+    expect deal.acme.write_off(deal.q1, 50.01).status() == 409
+    expect deal.acme.write_off(deal.q1, money.max_total + 1).status() == 409
+    id = office.added_id(deal.acme.write_off(deal.q1, 50))
+    for caller in [acme.buyer, acme.clerk, admin()] {
+      expect caller.post(acme.path("/write-offs"), write_off(deal.q2, 50)).status() == 403
+      expect caller.delete(acme.path("/write-offs/{id}")).status() == 403
+    }
+
+    expect deal.parts() == "(0, 150, 50, 0) (0, 0, 0, 400)"
+    expect deal.acme.write_off(deal.q1, 0.01).status() == 409
+  })
+}
+
+test "a late payment lowers what's written off, and deleting it brings that back" {
+  with_server(() => {
+    deal = Office.open().claim_twice()
+    _ = deal.receive("a", 150, names: deal.q1)
+    expect deal.acme.write_off(deal.q1, 50).status() == 201
+    late = deal.receive("b", 430)
+    expect deal.parts() == "(0, 180, 20, 0) (0, 400, 0, 0)"
+
+    later = deal.receive("c", 40)
+    expect deal.parts() == "(0, 200, 0, 0) (0, 400, 0, 0)"
+    expect deal.statement().json_at("unmatched_credit") == "20.00"
+    expect deal.statement().json_at("overpaid") == "20.00"
+    expect deal.acme.get("/write-offs").json_at("items.0.amount") == "50.00"
+
+    expect deal.delete_credit(later) == 204 and deal.delete_credit(late) == 204
+    expect deal.parts() == "(0, 150, 50, 0) (0, 0, 0, 400)"
+  })
+}
+
+test "managers who write off at once can't give up more than is outstanding" {
+  with_server(() => {
+    deal = Office.open().claim_twice()
+    expect tasks.map_index(2, _ => deal.acme.write_off(deal.q1, 150).status()).sorted()
+      == [201, 409]
+    expect deal.parts() == "(0, 0, 150, 50) (0, 0, 0, 400)"
+
+    // These two would fit the claim, so only the supplier's lock keeps them apart.
+    _ = deal.receive("c", 300, names: deal.q2)
+    expect tasks.map_index(2, _ => deal.acme.write_off(deal.q2, 60).status()).sorted() == [201, 409]
+    expect deal.parts() == "(0, 0, 150, 50) (0, 300, 60, 40)"
+  })
+}
+
+test "the database itself refuses write-offs that exceed their claim, or are another supplier's" {
+  with_server(() => {
+    deal = Office.open().claim_twice()
+    other = deal.acme.with_supplier("bolt")
+    expect deal.acme.write_off(deal.q1, 1).status() == 201
+    expect database_refuses("update write_off set amount = 200.01")
+    expect database_refuses("update write_off set amount = 0")
+    expect database_refuses("update write_off set supplier_id = {other.supplier}")
+    expect not database_refuses("update write_off set amount = 200")
+  })
+}
