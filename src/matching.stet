@@ -7,25 +7,29 @@ pub data Balance {
   earned: Money,
   claimed: Money,
   credited: Money,
+  written_off: Money,
   unclaimed: Money,  // negative if the next claim will give some back
-  unpaid: Money,     // earned and not credited, whether or not it has been claimed
+  unpaid: Money,     // earned and not credited or written off, whether or not it has been claimed
   overpaid: Money,   // credited and not earned
 }
 
 pub Balance is Json
 
-pub fn balance(earned: Total, claimed: Total, credited: Total) -> Balance {
+pub fn balance(earned: Total, claimed: Total, credited: Total, written_off: Total = 0) -> Balance {
   claim result.earned == earned and result.claimed == claimed and result.credited == credited
+  claim result.written_off == written_off
   claim claimed + result.unclaimed == earned
-  claim credited + result.unpaid == earned + result.overpaid
+  claim result.unpaid == max(earned - credited - written_off, 0)
+  claim result.overpaid == max(credited - earned, 0)
   claim min(result.unpaid, result.overpaid) == 0
 
   Balance {
     earned,
     claimed,
     credited,
+    written_off,
     unclaimed: earned - claimed,
-    unpaid: max(earned - credited, 0),
+    unpaid: max(earned - credited - written_off, 0),
     overpaid: max(credited - earned, 0),
   }
 }

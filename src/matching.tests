@@ -104,3 +104,10 @@ test "a rebate is either unpaid or overpaid" {
   expect balance(0, 80, 30).unpaid == 0 and balance(0, 80, 30).overpaid == 30
   expect balance(0, 80, 30).unclaimed == -80
 }
+
+test "what's written off lowers what's unpaid, and is never overpaid" {
+  expect balance(100, 80, 30, written_off: 50).unpaid == 20
+  expect balance(40, 80, 30, written_off: 50).unpaid == 0
+  expect balance(40, 80, 30, written_off: 50).overpaid == 0
+  expect balance(10, 80, 30, written_off: 50).overpaid == 20
+}

@@ -67,6 +67,7 @@ data Returned is Json { line: Int, amount: Money }
 data Return { id: Int, invoice: Int, parts: List<Returned> }
 data Credited is Json { agreement_id: Int, claim_id: Int?, amount: Money }
 data Credit { id: Int, parts: List<Credited> }
+data WriteOff is Json { id: Int, claim_id: Int, amount: Money }
 
 // One supplier's records.
 data Model {
@@ -75,6 +76,7 @@ data Model {
   invoices: List<Invoice> = [],
   returns: List<Return> = [],
   credits: List<Credit> = [],
+  write_offs: List<WriteOff> = [],
   documents: Int = 0,
   last_prepared: Int = 0,
 }
@@ -322,6 +324,25 @@ fn Model.delete_credit(edit self, edit rng: Rng) {
   if not is_needed { @credits = credits }
 }
 
+fn Model.write_off(edit self, edit rng: Rng) {
+  deal = rng.choice(@deals.filter(one => not one.claims.is_empty())) else return
+  at = rng.below(deal.claims.size)
+  (claim_id, left) = (deal.claims[at].id, @settle(deal).0[at].outstanding.units)
+  amount = Money.units(max(pick(edit rng, [left, left + 1, left / 2, left / 3]), 1))
+  reply = @acme.write_off(claim_id, amount)
+  if amount.units > left {
+    expect reply.status() == 409
+  } else {
+    @write_offs.push(WriteOff { id: added_id(reply), claim_id, amount })
+  }
+}
+
+fn Model.delete_write_off(edit self, edit rng: Rng) {
+  id = rng.choice(@write_offs)?.id else return
+  expect @acme.delete_write_off(id) == 204
+  @write_offs.retain(one => one.id != id)
+}
+
 fn Model.prepare(edit self, quarter: Int) {
   reply = @acme.prepare("2026-Q{quarter}")
   if quarter < @last_prepared {
@@ -357,7 +378,7 @@ fn Model.prepare(edit self, quarter: Int) {
 }
 
 fn Model.amend(edit self, edit rng: Rng) {
-  match rng.below(8) {
+  match rng.below(10) {
     0 => @correct(edit rng)
     1 => @delete_agreement(edit rng)
     2 => @buy(edit rng)
@@ -365,6 +386,8 @@ fn Model.amend(edit self, edit rng: Rng) {
     4 => @send_back(edit rng)
     5 => @delete_return(edit rng)
     6 => @receive(edit rng)
+    7 => @write_off(edit rng)
+    8 => @delete_write_off(edit rng)
     else => @delete_credit(edit rng)
   }
 }
@@ -396,6 +419,7 @@ data Balance is Json {
   earned: Money,
   claimed: Money,
   credited: Money,
+  written_off: Money,
   unclaimed: Money,
   unpaid: Money,
   overpaid: Money,
@@ -403,17 +427,24 @@ data Balance is Json {
 
 fn Model.balance(self, deal: Deal) -> Balance {
   (earned, credited) = (Money.units(@earned(deal, @lines())), Money.units(@credited(deal.id)))
+  written_off = @settle(deal).0.sum(settled => settled.written_off)
   Balance {
     earned,
     claimed: deal.claimed(),
     credited,
+    written_off,
     unclaimed: earned - deal.claimed(),
-    unpaid: if earned > credited { earned - credited } else { 0 },
+    unpaid: if earned > credited + written_off { earned - credited - written_off } else { 0 },
     overpaid: if earned < credited { credited - earned } else { 0 },
   }
 }
 
-data Settlement is Json { withdrawn: Money = 0, credited: Money = 0, outstanding: Money }
+data Settlement is Json {
+  withdrawn: Money = 0,
+  credited: Money = 0,
+  written_off: Money = 0,
+  outstanding: Money,
+}
 
 fn Settlement.pay(edit self, amount: Money) {
   @credited += amount
@@ -448,9 +479,23 @@ fn Model.settle(self, deal: Deal) -> (List<Settlement>, Money) {
     pool += part
   }
 
+  for entered in @write_offs {
+    at = deal.claims.find_where(one => one.id == entered.claim_id) else continue
+    part = min(entered.amount, settlements[at].outstanding)
+    settlements[at].written_off += part
+    settlements[at].outstanding -= part
+  }
+
   for edit oldest in settlements {
     part = min(pool, oldest.outstanding)
     oldest.pay(part)
+    pool -= part
+  }
+
+  for edit oldest in settlements {
+    part = min(pool, oldest.written_off)
+    oldest.written_off -= part
+    oldest.credited += part
     pool -= part
   }
 
@@ -502,13 +547,14 @@ fn Model.compare_reports(self) {
   debts = @acme.manager.get("/reports/unpaid")
   unsettled = @deals.filter(deal => {
     balance = @balance(deal)
-    balance.earned != balance.claimed or balance.claimed != balance.credited
+    balance.earned != balance.claimed or balance.claimed != balance.credited + balance.written_off
   })
 
   expect shown<List<Listed>>(debts, "{page}.agreements") == listed(unsettled)
   expect shown<List<Balance>>(debts, "{page}.agreements") == unsettled.map(deal => @balance(deal))
   expect shown<Money>(debts, "{page}.unpaid") == @deals.sum(deal => @balance(deal).unpaid)
   expect shown<Money>(debts, "{page}.overpaid") == @deals.sum(deal => @balance(deal).overpaid)
+  expect shown<Money>(debts, "{page}.written_off") == @deals.sum(deal => @balance(deal).written_off)
 
   targets = @acme.manager.get("/reports/tiers")
   running = @deals.filter(deal => deal.terms.ends_on >= today)
@@ -527,6 +573,7 @@ fn Model.compare(self, edit rng: Rng) {
 
   @compare_lines(pick(edit rng, @deals), pick(edit rng, days))
   @compare_reports()
+  expect shown<List<WriteOff>>(@acme.get("/write-offs"), "items") == @write_offs
 }
 
 test "a year of agreements, purchases, returns, claims and credits agrees with a plain model" {
@@ -543,11 +590,15 @@ test "a year of agreements, purchases, returns, claims and credits agrees with a
         for _ in 0..2 { model.send_back(edit rng) }
         model.receive(edit rng)
         model.prepare(quarter)
-        for _ in 0..2 { model.receive(edit rng) }
+        for _ in 0..2 {
+          model.write_off(edit rng)
+          model.receive(edit rng)
+        }
+
         model.compare(edit rng)
 
         // The quarter is prepared again after some changes, or else an earlier one is refused.
-        for _ in 0..6 { model.amend(edit rng) }
+        for _ in 0..8 { model.amend(edit rng) }
         model.prepare(if rng.below(4) == 0 { max(quarter - 1, 1) } else { quarter })
         model.compare(edit rng)
       }

@@ -21,11 +21,13 @@ pub fn add_routes(edit router: http.Router<Text>) {
 
 data Unsettled is Json { agreement_id: Int, name: Text, balance: format.Flat<Balance> }
 
-// What's overpaid under one agreement isn't set against what's unpaid under another.
+// What's overpaid under one agreement isn't set against what's unpaid under another. `written_off`
+// covers settled agreements too, though they aren't listed.
 data Debts is Json {
   supplier: Supplier,
   unpaid: Money,
   overpaid: Money,
+  written_off: Money,
   agreements: List<Unsettled>,
 }
 
@@ -39,15 +41,20 @@ fn report_unpaid(_: Manager, paging: Paging) -> Page<Debts> {
 }
 
 fn debts_of(supplier: Supplier, positions: [Position]) -> Debts {
-  claim result.unpaid == positions.sum(one => max(one.standing.earned - one.ledger.credited, 0))
+  claim result.unpaid == positions.sum(one => max(one.standing.earned - cleared(one), 0))
   claim result.overpaid == positions.sum(one => max(one.ledger.credited - one.standing.earned, 0))
+  claim result.written_off == positions.sum(one => one.balance().written_off)
   claim result.agreements.map(listed => listed.agreement_id)
     == positions.filter(one => not is_settled(one)).map(one => one.standing.agreement.id)
 
-  var debts = Debts { supplier, unpaid: 0, overpaid: 0, agreements: [] }
+  var debts = Debts { supplier, unpaid: 0, overpaid: 0, written_off: 0, agreements: [] }
   for position in positions {
     (agreement, balance) = (position.standing.agreement, position.balance())
-    if balance.earned == balance.credited and balance.unclaimed == 0 { continue }
+    debts.written_off += balance.written_off
+    if balance.earned == balance.credited + balance.written_off and balance.unclaimed == 0 {
+      continue
+    }
+
     debts.unpaid += balance.unpaid
     debts.overpaid += balance.overpaid
     debts.agreements.push(Unsettled {
@@ -60,10 +67,13 @@ fn debts_of(supplier: Supplier, positions: [Position]) -> Debts {
   debts
 }
 
+spec fn cleared(position: Position) -> Money {
+  position.ledger.credited + position.balance().written_off
+}
+
 spec fn is_settled(position: Position) -> Bool {
-  position.standing.earned == position.ledger.credited
-    and position.ledger.entries.sum(entry => entry.prepared.amount.units)
-      == position.ledger.credited.units
+  position.standing.earned == cleared(position)
+    and position.ledger.entries.sum(entry => entry.prepared.amount.units) == cleared(position).units
 }
 
 data Target is Json {

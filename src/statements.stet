@@ -40,7 +40,7 @@ pub fn progress(standing: Standing) -> Progress {
   }
 }
 
-// An agreement's purchases, claims and credits, as they are now.
+// An agreement's purchases, claims, credits and write-offs, as they are now.
 pub data Position { standing: Standing, ledger: Ledger }
 
 pub fn positions(edit tx: Tx, supplier: Int) -> List<Position> {
@@ -54,9 +54,11 @@ pub fn positions(edit tx: Tx, supplier: Int) -> List<Position> {
 pub fn Position.balance(self) -> Balance {
   claim result.earned == @standing.earned and result.credited == @ledger.credited
   claim result.claimed == @ledger.entries.sum(entry => entry.prepared.amount)
+  claim result.written_off == @ledger.matched().settlements.sum(settled => settled.written_off)
 
   claimed = @ledger.entries.sum(entry => entry.prepared.amount)
-  matching.balance(@standing.earned, claimed, @ledger.credited)
+  written_off = @ledger.matched().settlements.sum(settled => settled.written_off)
+  matching.balance(@standing.earned, claimed, @ledger.credited, written_off)
 }
 
 data SettledClaim is Json { prepared: format.Flat<Claim>, settlement: format.Flat<Settlement> }

@@ -119,3 +119,54 @@ test "the database itself refuses write-offs that exceed their claim, or are ano
     expect not database_refuses("update write_off set amount = 200")
   })
 }
+
+fn figures(reply: scenarios.Reply, path: Str, names: [Str]) -> Text {
+  names.map(name => reply.json_at("{path}{name}")).join(" ")
+}
+
+test "a write-off settles a short payment, and isn't claimed again" {
+  with_server(() => {
+    deal = Office.open().claim_twice()
+    acme = deal.acme
+    _ = deal.receive("a", 150, names: deal.q1)
+    id = office.added_id(acme.write_off(deal.q1, 50))
+    expect figures(deal.statement(), "", ["earned", "claimed", "credited", "written_off", "unpaid"])
+      == "600.00 600.00 150.00 50.00 400.00"
+    for path in ["items.0.", "items.0.agreements.0."] {
+      expect figures(acme.manager.get("/reports/unpaid"), path, ["written_off", "unpaid"])
+        == "50.00 400.00"
+    }
+
+    _ = deal.receive("b", 400)
+    expect deal.parts() == "(0, 150, 50, 0) (0, 400, 0, 0)"
+    settled = acme.manager.get("/reports/unpaid")
+    expect figures(settled, "items.0.", ["written_off", "unpaid", "agreements"]) == "50.00 0.00 []"
+    expect acme.prepare("2026-Q3").json_at("claims") == "[]"
+
+    expect acme.delete_write_off(id) == 204
+    expect acme.manager.get("/reports/unpaid").json_at("items.0.agreements.0.unpaid") == "50.00"
+  })
+}
+
+test "negative claims move payments on to later claims, and on to what was written off" {
+  with_server(() => {
+    deal = Office.open().claim_twice()
+    acme = deal.acme
+    _ = deal.receive("a", 200, names: deal.q1)
+    expect acme.write_off(deal.q2, 100).status() == 201
+    _ = acme.send_back(deal.second_invoice, "r", "2026-08-01", [(1, 5000)])
+    expect deal.statement().json_at("unpaid") == "200.00"
+
+    third = acme.prepare("2026-Q3")
+    expect third.json_at("total") == "-100.00"
+    expect deal.parts() == "(100, 100, 0, 0) (0, 100, 100, 200)"
+    negative = third.int_at("claims.0.id")
+    expect deal.credit("b", 1, names: negative).status() == 400
+    expect acme.write_off(negative, 1).status() == 409
+
+    _ = acme.send_back(deal.second_invoice, "s", "2026-08-01", [(1, 15_000)])
+    expect acme.prepare("2026-Q3").json_at("total") == "-300.00"
+    expect deal.parts() == "(200, 0, 0, 0) (200, 200, 0, 0)"
+    expect acme.manager.get("/reports/unpaid").json_at("items.0.agreements") == "[]"
+  })
+}
