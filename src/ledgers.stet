@@ -5,7 +5,7 @@ import server/db { Tx }
 import ./access
 import ./claims { Claim }
 import ./credits
-import ./matching { Demand, Matched }
+import ./matching { Demand, Matched, Settlement }
 import ./money { Total }
 
 pub data Entry { prepared: Claim, named: Total, write_offs: Total }
@@ -54,4 +54,17 @@ pub fn Ledger.matched(self) -> Matched {
   })
 
   matching.match_credits(demands, @credited)
+}
+
+pub data Outcome { prepared: Claim, settlement: Settlement }
+
+// What became of each claim on a supplier, as its agreement's statement would show it.
+pub fn outcomes(edit tx: Tx, supplier: Int) -> List<Outcome> {
+  all_with(edit tx, supplier).values().flat_map(ledger => {
+    matched = ledger.matched()
+    List.filled_by(ledger.entries.size, at => Outcome {
+      prepared: ledger.entries[at].prepared,
+      settlement: matched.settlements[at],
+    })
+  })
 }

@@ -218,7 +218,7 @@ test "each list has the same items when it's read one at a time" {
     ]
 
     for path in records.map(rest => acme.path(rest))
-        + ["/suppliers", "/reports/unpaid", "/reports/tiers"] {
+        + ["/suppliers", "/reports/unpaid", "/reports/ageing", "/reports/tiers"] {
       whole = acme.manager.get(path)
       expect whole.int_at("items.size") > 1
       var after = ""

@@ -565,6 +565,49 @@ fn Model.compare_reports(self) {
 
 fn listed(deals: [Deal]) -> List<Listed> { deals.map(deal => Listed { agreement_id: deal.id }) }
 
+data OpenClaim is Json {
+  claim_id: Int,
+  agreement_id: Int,
+  quarter: Text,
+  due_on: Date,
+  outstanding: Money,
+  days_overdue: Int,
+}
+
+fn Model.compare_ageing(self, on: Date) {
+  var expected = List<OpenClaim>()
+  for deal in @deals {
+    for at, settled in @settle(deal).0 {
+      if settled.outstanding == 0 { continue }
+      one = deal.claims[at]
+      expected.push(OpenClaim {
+        claim_id: one.id,
+        agreement_id: deal.id,
+        quarter: one.quarter,
+        due_on: one.due_on,
+        outstanding: settled.outstanding,
+        days_overdue: if on <= one.due_on { 0 } else { on.day_number() - one.due_on.day_number() },
+      })
+    }
+  }
+
+  (reply, page) = (@acme.manager.get("/reports/ageing?on={on}"), "items.{@acme.supplier - 1}")
+  expect shown<List<OpenClaim>>(reply, "{page}.claims")
+    == expected.sorted_by(one => one.claim_id).sorted_by(one => one.due_on)
+
+  for (column, first, last) in [
+    ("outstanding", 0, 9999),
+    ("not_due", 0, 0),
+    ("days_1_30", 1, 30),
+    ("days_31_60", 31, 60),
+    ("days_61_90", 61, 90),
+    ("over_90", 91, 9999),
+  ] {
+    expect shown<Money>(reply, "{page}.{column}")
+      == expected.filter(one => first <= one.days_overdue <= last).sum(one => one.outstanding)
+  }
+}
+
 fn Model.compare(self, edit rng: Rng) {
   for deal in @deals {
     @compare_statement(deal)
@@ -573,6 +616,7 @@ fn Model.compare(self, edit rng: Rng) {
 
   @compare_lines(pick(edit rng, @deals), pick(edit rng, days))
   @compare_reports()
+  @compare_ageing(days_from_today(pick(edit rng, [-400, 0, 1, 31, 61, 91, rng.below(200)])))
   expect shown<List<WriteOff>>(@acme.get("/write-offs"), "items") == @write_offs
 }
 

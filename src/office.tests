@@ -30,6 +30,11 @@ pub fn added_id(reply: Reply) -> Int {
   reply.int_at("id")
 }
 
+// Some members of the object at `path`, with spaces between them.
+pub fn figures(reply: Reply, path: Str, names: [Str]) -> Text {
+  names.map(name => reply.json_at("{path}{name}")).join(" ")
+}
+
 pub fn hire(name: Str, role: Str) -> TestClient {
   id = added_id(
     admin().post("/accounts", json.object().put("name", name).put("role", role).finish())

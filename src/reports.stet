@@ -1,5 +1,5 @@
-// What managers see: the rebates that are unpaid, and the distance to each next tier. Both reports
-// come a page of suppliers at a time, and each page shows one moment.
+// What managers see: the rebates that are unpaid, how late the claims are, and the distance to each
+// next tier. The reports come a page of suppliers at a time, and each page shows one moment.
 import format
 import json { Json }
 import time { Date }
@@ -7,7 +7,9 @@ import server/db { Page, Tx }
 import server/http
 import server/verbs { Verbs }
 import ./access { Manager }
-import ./fields { Paging }
+import ./ageing { Ageing }
+import ./fields { Day, Paging }
+import ./ledgers
 import ./matching { Balance }
 import ./money { Money }
 import ./purchases
@@ -16,6 +18,7 @@ import ./suppliers { Supplier }
 
 pub fn add_routes(edit router: http.Router<Text>) {
   router.read("GET /reports/unpaid", report_unpaid)
+  router.read("GET /reports/ageing", report_ageing)
   router.read("GET /reports/tiers", report_tiers)
 }
 
@@ -74,6 +77,22 @@ spec fn cleared(position: Position) -> Money {
 spec fn is_settled(position: Position) -> Bool {
   position.standing.earned == cleared(position)
     and position.ledger.entries.sum(entry => entry.prepared.amount.units) == cleared(position).units
+}
+
+data AsOf is http.Query { on: Day? = none }
+data Aged is Json { supplier: Supplier, ageing: format.Flat<Ageing> }
+
+fn report_ageing(_: Manager, as_of: AsOf, paging: Paging) -> Page<Aged> {
+  statements.in_turn(tx => {
+    on: Date = as_of.on else time.date(Clock.now())
+    page = tx.page<Supplier>(access.suppliers(), "id", paging.page())
+    items = page.items.map(supplier => Aged {
+      ageing: format.Flat(ageing.age(ledgers.outcomes(edit tx, supplier.id), on)),
+      supplier,
+    })
+
+    Page { items, next: page.next }
+  })
 }
 
 data Target is Json {

@@ -49,12 +49,13 @@ data NewWriteOff is Json { claim_id: Int, amount: Positive, reason: Name }
 
 fn add_write_off(manager: Manager, edit tx: Tx, supplier: Int, new: NewWriteOff) -> Created<Added> {
   locked = access.lock_supplier(edit tx, supplier)
-  outstanding = outstanding_on(edit tx, supplier, new.claim_id) else fail error.with_field(
+  outcomes = ledgers.outcomes(edit tx, supplier)
+  outcome = outcomes.first_where(one => one.prepared.id == new.claim_id) else fail error.with_field(
     error.bad_request("That isn't a claim on this supplier."),
     "claim_id",
   )
 
-  if new.amount > outstanding {
+  if new.amount > outcome.settlement.outstanding {
     refusal =
       error.conflict("That's more than the claim has outstanding.", code: "over_written_off")
     fail error.with_field(refusal, "amount")
@@ -66,16 +67,6 @@ fn add_write_off(manager: Manager, edit tx: Tx, supplier: Int, new: NewWriteOff)
       {time.date(Clock.now())})
     returning id
     """)))
-}
-
-// This is none if the supplier has no such claim.
-fn outstanding_on(edit tx: Tx, supplier: Int, claim_id: Int) -> Money? {
-  for _, ledger in ledgers.all_with(edit tx, supplier) {
-    at = ledger.entries.find_where(entry => entry.prepared.id == claim_id) else continue
-    return ledger.matched().settlements[at].outstanding
-  }
-
-  none
 }
 
 fn delete_write_off(manager: Manager, edit tx: Tx, supplier: Int, id: Int) {

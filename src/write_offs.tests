@@ -1,7 +1,7 @@
 import keys
 import tasks
 import server/scenarios
-import ./office { Office, admin, database_refuses, hire, with_server, write_off }
+import ./office { Office, admin, database_refuses, figures, hire, with_server, write_off }
 
 with scenarios, Keys, keys.KeyChecks = office.fake_keys()
 
@@ -120,10 +120,6 @@ test "the database itself refuses write-offs that exceed their claim, or are ano
   })
 }
 
-fn figures(reply: scenarios.Reply, path: Str, names: [Str]) -> Text {
-  names.map(name => reply.json_at("{path}{name}")).join(" ")
-}
-
 test "a write-off settles a short payment, and isn't claimed again" {
   with_server(() => {
     deal = Office.open().claim_twice()
@@ -156,6 +152,7 @@ test "negative claims move payments on to later claims, and on to what was writt
     expect acme.write_off(deal.q2, 100).status() == 201
     _ = acme.send_back(deal.second_invoice, "r", "2026-08-01", [(1, 5000)])
     expect deal.statement().json_at("unpaid") == "200.00"
+    expect acme.manager.get("/reports/ageing").json_at("items.0.outstanding") == "300.00"
 
     third = acme.prepare("2026-Q3")
     expect third.json_at("total") == "-100.00"
