@@ -65,6 +65,7 @@ def run():
     decided = call(clerk, "GET", f"{acme}/agreements/{ids[-1]}/lines")["items"]
     assert [line["verdict"] for line in decided] == [{"lost_to": ids[AGREEMENTS // 2 - 1]}] * LINES
     assert call(manager, "GET", "/reports/unpaid")["items"][0]["unpaid"] == in_all - LINES
+    assert call(manager, "GET", "/reports/ageing")["items"][0]["not_due"] == in_all - LINES
     assert len(call(manager, "GET", "/reports/tiers")["items"][0]["agreements"]) == AGREEMENTS
 
     for path in [f"credits/{credit}", f"returns/{returned}", f"invoices/{invoice}"]:

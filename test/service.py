@@ -22,7 +22,7 @@ def call(token, method, path, body=None, status=200, port=PORTS[0]):
     text = reply.read()
     if (took := time.monotonic() - began) > 0.5:
         print(f"{took:.1f} s: {method} {path}", flush=True)
-    assert reply.status == status, (method, path, reply.status, text[:300])
+    assert reply.status in (status if isinstance(status, tuple) else [status]), (method, path, reply.status, text[:300])
     return json.loads(text, parse_float=Decimal) if text else None
 
 

@@ -1,0 +1,45 @@
+#!/usr/bin/env python3
+"""Names 5,000 claims in one credit, writes some off through two servers at once, and ages the rest."""
+import os
+from concurrent.futures import ThreadPoolExecutor
+from service import PORTS, add, call, hire, two_servers
+
+AGREEMENTS, LINES = 200, 5000
+ROUNDS = int(os.environ.get("ROUNDS", LINES // AGREEMENTS))
+
+with two_servers():
+    buyer, clerk, manager = hire("buyer"), hire("clerk"), hire("manager")
+    acme = f"/suppliers/{add(buyer, '/suppliers', {'code': 'acme', 'name': 'Acme'})}"
+    for n in range(AGREEMENTS):
+        add(buyer, f"{acme}/agreements", {
+            "name": "Deal", "starts_on": "2025-01-01", "ends_on": "2025-12-31", "basis": "everything",
+            "tiers": [{"threshold": 0, "percent": 2}], "counts": {}, "earns": {}, "payment_days": n,
+        })
+
+    # Each round claims 20.00 under every agreement.
+    claims = []
+    for n in range(ROUNDS):
+        lines = [{"sku": "p", "category": "pumps", "amount": 1000}]
+        add(clerk, f"{acme}/invoices", {"number": f"{n}", "date": "2025-02-01", "lines": lines})
+        claims += call(buyer, "POST", f"{acme}/claims", {"quarter": "2025-Q1"})["claims"]
+
+    lines = [{"agreement_id": one["agreement_id"], "claim_id": one["id"], "amount": 15} for one in claims[-LINES:]]
+    credit = add(clerk, f"{acme}/credits", {"number": "c", "date": "2025-06-01", "lines": lines})
+    assert call(clerk, "GET", f"{acme}/credits/{credit}")["lines"] == lines
+
+    def write_off(claim, port):
+        body = {"claim_id": claim["id"], "amount": 3, "reason": "r" * 200}
+        return call(manager, "POST", f"{acme}/write-offs", body, (201, 409), port)
+
+    # Each of these has 5.00 outstanding, so only one of the two fits.
+    with ThreadPoolExecutor() as pool:
+        for claim in claims[-10:]:
+            assert sum("id" in reply for reply in pool.map(write_off, [claim] * 2, PORTS)) == 1
+
+    outstanding = len(claims) * 20 - LINES * 15 - 10 * 3
+    aged = call(manager, "GET", "/reports/ageing?on=9999-12-31")["items"][0]
+    assert aged["outstanding"] == aged["over_90"] == outstanding and len(aged["claims"]) == len(claims)
+    debts = call(manager, "GET", "/reports/unpaid")["items"][0]
+    assert (debts["unpaid"], debts["written_off"]) == (outstanding, 10 * 3)
+
+    call(clerk, "DELETE", f"{acme}/credits/{credit}", status=204)
