@@ -111,10 +111,47 @@ pub fn match_credits(demands: [Demand], credited: Total) -> Matched {
 // This takes the first four steps, and leaves the pool in `unmatched`. To take back the newest
 // payments is to make only the oldest that `credited` covers, so here the pool is never negative.
 fn match_by_name(demands: [Demand], credited: Total) -> Matched {
+  claim result.settlements.size == demands.size and result.unmatched >= 0
+  claim result.settlements.sum(settled => settled.credited) + result.unmatched == credited
+  claim result.settlements.sum(settled => settled.withdrawn)
+    == min(-demands.sum(one => min(one.amount, 0)), demands.sum(one => max(one.amount, 0)))
+  claim result.settlements.sum(settled => settled.written_off + settled.outstanding)
+    == max(demands.sum(one => one.amount), 0) - credited + result.unmatched
+  claim every at, settled in result.settlements {
+    awaits_pool(settled, demands[at], result.unmatched)
+  }
+
+  claim every newer in 0..demands.size {
+    every older in 0..newer {
+      waits_for(
+        result.settlements[newer],
+        demands[newer],
+        result.settlements[older],
+        demands[older],
+      )
+    }
+  }
+
   var given_back = -demands.sum(one => min(one.amount, 0))
   var unmatched: Money = credited
   var settlements = List<Settlement>()
-  for demand in demands {
+  for at, demand in demands {
+    invariant settlements.size == at and given_back >= 0 and unmatched >= 0
+    invariant settlements.sum(settled => settled.credited) + unmatched == credited
+    invariant settlements.sum(settled => settled.withdrawn) + given_back
+      == -demands.sum(one => min(one.amount, 0))
+    invariant settlements.sum(settled => settled.withdrawn)
+      == min(-demands.sum(one => min(one.amount, 0)), demands[..at].sum(one => max(one.amount, 0)))
+    invariant settlements.sum(settled => settled.written_off + settled.outstanding)
+        + settlements.sum(settled => settled.withdrawn)
+        + credited
+        - unmatched
+      == demands[..at].sum(one => max(one.amount, 0))
+    invariant every done, settled in settlements {
+      awaits_pool(settled, demands[done], unmatched)
+        and (given_back == 0 or settled.credited + settled.written_off + settled.outstanding == 0)
+    }
+
     asked = max(demand.amount, 0)
     withdrawn = min(asked, given_back)
     paid = min(min(asked - withdrawn, demand.named), unmatched)
@@ -133,6 +170,20 @@ fn match_by_name(demands: [Demand], credited: Total) -> Matched {
 }
 
 fn Matched.pay_outstanding(edit self) {
+  proved require @unmatched >= 0 and every settled in @settlements { settled.outstanding >= 0 }
+  claim keeps_totals(old self, self)
+  claim every at, settled in @settlements {
+    pays((old @settlements)[at], settled, old @unmatched)
+      and settled.written_off == (old @settlements)[at].written_off
+      and (@unmatched == 0 or settled.outstanding == 0)
+  }
+
+  claim every newer in 0..@settlements.size {
+    every older in 0..newer {
+      @settlements[newer] == (old @settlements)[newer] or @settlements[older].outstanding == 0
+    }
+  }
+
   for edit settled in @settlements {
     paid = min(settled.outstanding, @unmatched)
     settled.outstanding -= paid
@@ -142,12 +193,54 @@ fn Matched.pay_outstanding(edit self) {
 }
 
 fn Matched.pay_written_off(edit self) {
+  proved require @unmatched >= 0 and every settled in @settlements { settled.written_off >= 0 }
+  claim keeps_totals(old self, self)
+  claim every at, settled in @settlements {
+    pays((old @settlements)[at], settled, old @unmatched)
+      and settled.outstanding == (old @settlements)[at].outstanding
+      and (@unmatched == 0 or settled.written_off == 0)
+  }
+
+  claim every newer in 0..@settlements.size {
+    every older in 0..newer {
+      @settlements[newer] == (old @settlements)[newer] or @settlements[older].written_off == 0
+    }
+  }
+
   for edit settled in @settlements {
     paid = min(settled.written_off, @unmatched)
     settled.written_off -= paid
     settled.credited += paid
     @unmatched -= paid
   }
+}
+
+// A claim after the first four steps. It only lacks a named payment if the pool is empty.
+spec fn awaits_pool(settled: Settlement, demand: Demand, pool: Money) -> Bool {
+  splits(settled, demand.amount)
+    and (from_pool(settled, demand) == 0 or (from_pool(settled, demand) < 0 and pool == 0))
+    and settled.written_off == min(demand.write_offs, settled.written_off + settled.outstanding)
+}
+
+// What leaves the pool is credited to claims, and comes off what they lacked.
+spec fn keeps_totals(before: Matched, after: Matched) -> Bool {
+  after.settlements.size == before.settlements.size
+    and 0 <= after.unmatched <= before.unmatched
+    and after.settlements.sum(one => one.withdrawn) == before.settlements.sum(one => one.withdrawn)
+    and after.settlements.sum(one => one.credited) + after.unmatched
+      == before.settlements.sum(one => one.credited) + before.unmatched
+    and after.settlements.sum(one => one.written_off + one.outstanding) - after.unmatched
+      == before.settlements.sum(one => one.written_off + one.outstanding) - before.unmatched
+}
+
+// The same for one claim, which an empty pool leaves alone.
+spec fn pays(before: Settlement, after: Settlement, pool: Money) -> Bool {
+  after.withdrawn == before.withdrawn
+    and 0 <= after.credited - before.credited <= pool
+    and min(before.written_off, 0) <= after.written_off
+    and min(before.outstanding, 0) <= after.outstanding
+    and after.credited + after.written_off + after.outstanding
+      == before.credited + before.written_off + before.outstanding
 }
 
 spec fn splits(settled: Settlement, amount: Money) -> Bool {
