@@ -3,7 +3,8 @@
 A buying office's HTTP service, written in Stet, on Postgres 14 or later. Buyers enter suppliers'
 rebate agreements, and clerks enter invoices, returns and credits. It decides which lines count
 toward a tier and which earn, prepares quarterly claims, matches credits against them, and shows
-managers what's unpaid and how far each next tier is. NOTES.md has the rules that SPEC.md left open.
+managers what's unpaid, how late it is, and how far each next tier is. Managers can write off what
+won't be paid. NOTES.md has the rules that SPEC.md left open.
 
 ## Running it
 Build it with `stet build`. Then, with an empty database's URL in `DATABASE_URL`:
@@ -34,8 +35,10 @@ call $clerk /suppliers/1/invoices '{"number": "A-1", "date": "2026-02-10", "line
   {"sku": "SHIP", "category": "freight", "amount": 400}]}'
 call $buyer /suppliers/1/claims '{"quarter": "2026-Q1"}'   # claims 196.00
 call $clerk /suppliers/1/credits '{"number": "C-1", "date": "2026-04-20",
-  "lines": [{"agreement_id": 1, "amount": 150}]}'
+  "lines": [{"agreement_id": 1, "claim_id": 1, "amount": 150}]}'
 call $manager /reports/unpaid                              # 46.00 is unpaid
+call $manager /reports/ageing                              # and isn't due for 30 days
+call $manager /suppliers/1/write-offs '{"claim_id": 1, "amount": 46, "reason": "Paid short"}'
 
 call $clerk /suppliers/1/invoices/1/returns '{"number": "R-1", "date": "2026-05-02",
   "lines": [{"line": 1, "amount": 500}]}'
@@ -55,12 +58,17 @@ Anyone with a token may read what's under `/suppliers`. `…` stands for `/suppl
 | Returns | `GET …/invoices/:id/returns`, `…/returns/:id` | `POST …/invoices/:id/returns`, `DELETE …/returns/:id` | clerk |
 | Credits | `GET …/credits`, `…/credits/:id` | `POST …/credits`, `DELETE …/credits/:id` | clerk |
 | Claims | `GET …/claims?quarter=` | `POST …/claims` | buyer |
+| Write-offs | `GET …/write-offs`, `…/write-offs/:id` | `POST …/write-offs`, `DELETE …/write-offs/:id` | manager |
 
-- `GET …/agreements/:id/statement` has the tier, what's earned, claimed and credited, and how much
-  of each claim is outstanding.
+- `GET …/agreements/:id/statement` has the tier, and what's earned, claimed, credited and written off.
+  Each claim has its `due_on`, and how much is `withdrawn`, `credited`, `written_off` and `outstanding`.
 - `GET …/agreements/:id/lines?through=` says whether each line `counts`, and gives its `verdict`:
   `earns`, `not_eligible`, `no_tier` or `{"lost_to": id}`. `through` leaves out later purchases.
-- `GET /reports/unpaid` and `GET /reports/tiers` are for managers, and go supplier by supplier.
+- `GET /reports/unpaid`, `/reports/ageing` and `/reports/tiers` are for managers, and go supplier by
+  supplier.
+- `GET /reports/ageing?on=` lists each supplier's outstanding `claims` with their `days_overdue`, counted
+  to `on` or else today. It splits their sum into `not_due`, `days_1_30`, `days_31_60`, `days_61_90`
+  and `over_90`.
 - `GET /healthz` says whether the server is up.
 
 Filters are optional. A list has `items`, up to `?limit=`, and if there are more, a `next` to send back
@@ -69,6 +77,12 @@ first reply, except that a token is always new. A refusal is `{"error": …}`, w
 where that helps.
 
 Account 1 signs in with `ADMIN_TOKEN` alone. To replace that, change the setting and restart.
+
+### Credits and write-offs
+A credit's line that has a `claim_id` pays that claim first. The other lines pay the oldest claims, and
+NOTES.md has the whole order. A write-off that's more than its claim has outstanding gets 409, with the
+code `over_written_off`. Nothing about matching is stored, so a late payment or a negative claim can
+lower a claim's `written_off`, while the write-off itself stays as it was entered.
 
 ### Codes and document numbers
 A new supplier's code, document number, product or category gets 400 if, once its ends are trimmed,
@@ -89,6 +103,8 @@ in an agreement's lists.
   takes some away. Each of those two has `categories`, `skus` or both, and a line need only match one.
 - `excludes` lists the ids of agreements that a line can't also earn under. The higher `priority`
   (0 unless it's given) comes first, then the higher rate, and then the one that was entered first.
+- `payment_days` is how long the supplier has to pay each claim that's prepared from then on. It's 0
+  to 365, and 30 unless it's given.
 
 The rate for `everything` is that of the tier reached. For `excess`, it's each band's amount times its
 percent, added up and divided by what counts, or zero if nothing does. Rates are compared without
@@ -119,12 +135,22 @@ does. So each starts from the rows that were read, and stops at the values that 
 - Each claim that's saved is what was earned on the purchases up to its quarter's last day, less that
   agreement's earlier claims, all read after its supplier was locked. When a quarter is prepared, no
   agreement with something to claim or give back is left out. No other code writes a claim.
-- Matching loses no credit and uses none twice, and what's outstanding is what was claimed less
-  what was credited, or else zero. Negative claims, and then credits, go to the oldest claims first.
+- Each positive claim is exactly its withdrawn, credited, written-off and outstanding parts, and none
+  is negative. Matching loses no credit and uses none twice. What's outstanding or written off is what
+  was claimed less what was credited, or else zero.
+- Negative claims cancel the oldest claims first. The pool pays no claim while another lacks what was
+  sent for it by name, and takes payments back from the newest first. It pays what's outstanding and
+  then what's written off, each oldest first.
+- No more of a claim is written off than managers entered, and all of that is while any of the claim
+  is outstanding. Nothing is written off while credit is unmatched. Write-offs play no part in an
+  agreement's earned, claimed, credited or overpaid figures.
 - For each supplier, the unpaid report lists just the agreements that aren't settled, and adds up
-  what's unpaid and what's overpaid separately.
+  what's unpaid, overpaid and written off separately.
+- Of the claims that the ageing report is given, each outstanding cent is in exactly one column, which
+  is the right one for its days overdue. The claims that it lists add up to the same total.
 - A route for buyers, clerks or managers lets in just the callers who signed in with that role. Code
-  can't write agreements or claims without a buyer, or invoices, returns or credits without a clerk.
+  can't write agreements or claims without a buyer, invoices, returns or credits without a clerk, or
+  write-offs without a manager.
 - Each write to a supplier's records takes the supplier's lock before it reads any of them.
 
 What these say about tables takes src/access.stet as it is. Only that file can reach a table, and a
@@ -139,16 +165,21 @@ function that's added there isn't covered.
   invoices that a trigger keeps.
 - An agreement's credits never add up to less than zero, and no invoice, return or credit number is
   repeated.
+- A line only names a claim of its own agreement, and the lines that name a claim never add up to less
+  than zero. A claim's write-offs never add up to more than the claim.
 - Account 1 has no stored token.
 
 **Only tested:**
-- The SQL. That includes that it reads all of a supplier's agreements, lines, claims and credits, gives
-  a line its invoice's date, groups the lines as src/groups.stet says, and saves each figure in the
-  right column.
+- The SQL. That includes that it reads all of a supplier's agreements, lines, claims, credits and
+  write-offs, gives a line its invoice's date and a claim its due date, groups the lines as
+  src/groups.stet says, and saves each figure in the right column.
 - Which quarters may be prepared, and the other refusals and limits. The proofs about claims would
-  still hold if every quarter were refused.
-- That a statement or a report gives each agreement its own claims and credits and shows the proved
-  figures, which lines `…/lines` lists, and which agreements the tiers report does.
+  still hold if every quarter were refused. That includes refusing a write-off of more than is
+  outstanding, and a line that names a negative claim.
+- That a statement or a report gives each agreement its own claims and credits, gives each claim its
+  own named lines and write-offs, and shows the proved figures.
+- Which lines `…/lines` lists, and which agreements the tiers report does. That the ageing report is
+  given the same claims as the statements, and lists each under its own ids and in order.
 - Signing in, and that the reports are routes for managers and the accounts for admins.
 - That a code is spelled the same when it's read back.
 - That no new code has an odd character, which is tried on all of Unicode and in every field, and that
@@ -174,6 +205,9 @@ time depends on how many of them its agreements can tell apart. These were measu
 | The same | A million | 192, each naming 500 of 30,000 products | 5 |
 | The same | 250,000, no two alike | 200 of the largest | 27 |
 | A report on 100 suppliers | Two million | Few lines can be told apart | 4 |
+
+A write-off and the ageing report read no purchases, but do read all of a supplier's claims. With
+100,000 of those, each takes under a second.
 
 A claim fails if it computes for over 30 seconds. While it runs, it holds a core and its supplier's
 lock, and each write that waits for that lock holds a connection. If a claim loses its connection,
