@@ -1,11 +1,10 @@
 # Notes
 
 ## Open questions for the owner
-- Should a supplier's `written_off` in the unpaid report include its settled agreements? It does, so
-  a write-off that settles an agreement stays in sight, and the figure can exceed those listed under it.
-- Should a write-off follow money that's given back and then earned again? It doesn't. If a negative
-  claim cancels a claim that was written off, nothing is written off any more. If that rebate is later
-  earned again, rule 1 claims it, and the new claim is outstanding until a manager writes it off too.
+- May a buyer claim under one agreement while passing over another that it excludes, and that has
+  money to give back? The ticket allows it, but if lines have moved from one to the other, we'd be
+  claiming for them under both. Rules 1 and 2 forbid that, so it's refused until both are chosen. A claim
+  doesn't keep its lines, so it's refused even if only a return caused what's to be given back.
 
 ## Rules that must always hold
 1. We claim exactly what we've earned so far, less everything we've already claimed, to the cent.
@@ -27,6 +26,9 @@
 11. A write-off changes nothing that's earned, claimed, credited or overpaid under an agreement. What's
     written off is never claimed again, and never stands while that agreement has unmatched credit.
 12. Every cent that statements show as outstanding is in exactly one column of the ageing report.
+13. Choosing agreements to claim for changes nothing that any agreement has earned.
+14. An agreement that's passed over loses nothing: once it's prepared, its claims add up to what they
+    would if it had never been passed over.
 
 ## Other rules
 - There's one currency. A line's amount is what counts, so clerks enter it net of discounts and tax.
@@ -46,11 +48,19 @@
 - In a code, a dash is what Unicode calls dash punctuation (Pd), or the minus sign U+2212. So a raised
   or lowered minus, as in `M⁻¹`, and the swung dash U+2053 are allowed.
 - Days are in UTC. A document can't be dated after tomorrow, or a return before its invoice.
-- Quarters are calendar quarters. A buyer prepares one for all of a supplier's agreements at once,
-  after it has ended. That covers purchases up to its last day, less all of their returns that have
-  been entered, even later ones. An agreement with nothing to claim or give back gets no claim.
+- Quarters are calendar quarters. A buyer prepares one after it has ended, for all of a supplier's
+  agreements or for those in `agreement_ids`. That covers purchases up to its last day, less all of their
+  returns that have been entered, even later ones. An agreement with nothing to claim or give back gets
+  no claim.
+- `agreement_ids` has at least one id, and can't be null. Each is an agreement with that supplier, and
+  none is repeated. It's checked before the quarter is. A refused request doesn't prepare its quarter.
+- What a passed-over agreement has earned stays unclaimed and unpaid, and out of the ageing report. It's
+  claimed when that agreement is next prepared, and its due date counts from then.
+- A chosen agreement can't get a positive claim while one that's passed over would get a negative one,
+  if the two exclude each other.
 - If more was claimed than is now earned, the next claim is negative, and gives it back.
-- The latest quarter can be prepared again, to claim what has changed. An earlier one can't.
+- The latest quarter can be prepared again, to claim what has changed. An earlier one can't, for any of
+  the supplier's agreements, even one that was passed over.
 - Statements and reports cover all that has been entered, including the open quarter.
 - Correcting an agreement, or deleting a document, changes what's earned, and the next claim makes
   up the difference. An invoice that has returns can't be deleted. Nor can an agreement that has
@@ -62,6 +72,7 @@
 - A write-off is of one claim, has a reason of up to 200 characters, and can't be more than the claim
   has outstanding when it's entered. Any manager may delete it. It stays listed as it was entered, even
   if it has since been paid or withdrawn, and counts again if that payment is deleted.
+- A write-off belongs to its claim, and doesn't follow money that's given back and earned again.
 - Each agreement is matched afresh from all that's entered, in this order:
   1. Negative claims cancel the oldest claims.
   2. The lines that name a claim pay what's left of it. Any excess goes into a pool, with the lines
@@ -79,7 +90,8 @@
 - A credit's line is negative when the supplier takes money back. Neither an agreement's lines nor
   those that name one claim can add up to less than zero.
 - The unpaid report leaves out settled agreements, and doesn't set one's overpayment against
-  another's debt. The tiers report leaves out agreements that have ended.
+  another's debt. A supplier's `written_off` there does include its settled agreements. The tiers report
+  leaves out agreements that have ended.
 - Roles aren't ranks, and an account's role never changes. An admin manages accounts, and like
   every other role can read a supplier's records, but can't change them or see the reports.
 - Limits: 1 MiB for a request and 5,000 lines for a document. An invoice's line is under a trillion,
