@@ -65,7 +65,7 @@ Anyone with a token may read what's under `/suppliers`. `…` stands for `/suppl
 - `GET …/agreements/:id/lines?through=` says whether each line `counts`, and gives its `verdict`:
   `earns`, `not_eligible`, `no_tier` or `{"lost_to": id}`. `through` leaves out later purchases.
 - `GET /reports/unpaid`, `/reports/ageing` and `/reports/tiers` are for managers, and go supplier by
-  supplier.
+  supplier. In the first, a supplier's `written_off` includes its settled agreements, which aren't listed.
 - `GET /reports/ageing?on=` lists each supplier's outstanding `claims` with their `days_overdue`, counted
   to `on` or else today. It splits their sum into `not_due`, `days_1_30`, `days_31_60`, `days_61_90`
   and `over_90`.
@@ -83,6 +83,10 @@ A credit's line that has a `claim_id` pays that claim first. The other lines pay
 NOTES.md has the whole order. A write-off that's more than its claim has outstanding gets 409, with the
 code `over_written_off`. Nothing about matching is stored, so a late payment or a negative claim can
 lower a claim's `written_off`, while the write-off itself stays as it was entered.
+
+**A write-off belongs to its claim, and doesn't follow money that's given back and earned again.** A
+negative claim cancels the oldest claim even if it's written off, whichever purchases caused it. If that
+rebate is then earned again, its new claim is outstanding until a manager writes it off too.
 
 ### Codes and document numbers
 A new supplier's code, document number, product or category gets 400 if, once its ends are trimmed,

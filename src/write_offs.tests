@@ -167,3 +167,20 @@ test "negative claims move payments on to later claims, and on to what was writt
     expect acme.manager.get("/reports/unpaid").json_at("items.0.agreements") == "[]"
   })
 }
+
+test "a write-off doesn't follow money that's given back and earned again" {
+  with_server(() => {
+    deal = Office.open().claim_twice()
+    acme = deal.acme
+    expect acme.write_off(deal.q1, 200).status() == 201
+
+    // These are Q2's goods, but it's Q1's claim that's canceled.
+    _ = acme.send_back(deal.second_invoice, "r", "2026-08-01", [(1, 10_000)])
+    expect acme.prepare("2026-Q3").json_at("total") == "-200.00"
+    expect deal.parts() == "(200, 0, 0, 0) (0, 0, 0, 400)"
+
+    _ = acme.buy("c", "2026-11-10", [("pumps", 10_000)])
+    expect acme.prepare("2026-Q4").json_at("total") == "200.00"
+    expect figures(deal.statement(), "", ["written_off", "claims.3.outstanding"]) == "0.00 200.00"
+  })
+}
