@@ -1,5 +1,5 @@
-// Prepares a quarter's claims on a supplier. All of its agreements are claimed together, so a line
-// that has moved from one to another is given back and claimed again in the same step.
+// Prepares a quarter's claims on a supplier, under all of its agreements or just some. What they've
+// earned is always worked out together, since one that's passed over can still take a line.
 import error
 import json { Json }
 import sql { Row }
@@ -10,11 +10,13 @@ import server/row
 import server/row_ids
 import server/verbs { Verbs }
 import ./access { Buyer, LockedSupplier }
+import ./agreements
 import ./earnings { Standing }
 import ./fields { Paging }
 import ./money { Money }
 import ./purchases
 import ./quarter { Quarter }
+import ./terms
 
 pub fn add_routes(edit router: http.Router<Text>) {
   router.query("GET /suppliers/:supplier/claims", list_claims)
@@ -81,7 +83,31 @@ fn list_claims(
   tx.page<Claim>(rows, "id", paging.page())
 }
 
-data Request is Json { quarter: Quarter }
+type Choice = List<Int> where 1 <= it.size <= terms.max_agreements
+
+data Request { quarter: Quarter, agreement_ids: Choice? = none }
+
+// A claim can't be undone, so a null isn't taken to mean every agreement.
+Request is Json { null_is_none = false }
+
+fn Request.chooses(self, standing: Standing) -> Bool {
+  ids = @agreement_ids else return true
+  ids.has(standing.agreement.id)
+}
+
+fn check_choice(ids: [Int], agreed: [Int]) {
+  for at, id in ids {
+    if not agreed.has(id) {
+      refusal = error.bad_request("That isn't an agreement with this supplier.")
+      fail error.with_field(refusal, "agreement_ids[{at}]")
+    }
+
+    if ids[..at].has(id) {
+      fail error.with_field(error.bad_request("That one is listed twice."), "agreement_ids[{at}]")
+    }
+  }
+}
+
 data Prepared is Json { claims: List<Claim>, total: Money }
 
 // The latest quarter may be prepared again, which only claims what has changed since.
@@ -120,6 +146,10 @@ fn prepare_claims(buyer: Buyer, edit tx: Tx, supplier: Int, request: Request) ->
   }
 
   locked = access.lock_supplier(edit tx, supplier)
+  if request.agreement_ids is some(ids) {
+    check_choice(ids, agreements.ids_with(edit tx, supplier))
+  }
+
   last_day = request.quarter.last_day()
   if last_day >= time.date(Clock.now()) {
     fail error.conflict("That quarter hasn't ended.", code: "quarter_open")
@@ -139,7 +169,7 @@ fn prepare_claims(buyer: Buyer, edit tx: Tx, supplier: Int, request: Request) ->
   var claims = List<Claim>()
   for standing in purchases.standings(edit tx, supplier, last_day) {
     amount = unclaimed(standing, earlier)
-    if amount != 0 {
+    if amount != 0 and request.chooses(standing) {
       claims.push(save(edit tx, buyer, locked, request.quarter, standing, amount))
     }
   }

@@ -1,9 +1,9 @@
 // Scenes in which agreements that exclude each other want the same lines.
 import json
 import keys
-import server/scenarios { Reply }
+import server/scenarios
 import ./money { Money }
-import ./office { Office, agreement, with_server }
+import ./office { Office, agreement, amounts, with_server }
 
 with scenarios, Keys, keys.KeyChecks = office.fake_keys()
 
@@ -39,12 +39,6 @@ fn verdicts(acme: Office, id: Int, through: Str = "") -> List<Text> {
 }
 
 fn lost_to(id: Int) -> Text { json.object().put("lost_to", id).finish() }
-
-fn amounts(prepared: Reply) -> List<(Int, Text)> {
-  List.filled_by(prepared.int_at("claims.size"), at => {
-    (prepared.int_at("claims.{at}.agreement_id"), prepared.json_at("claims.{at}.amount"))
-  })
-}
 
 test "the cent that reaches a promotion's threshold doesn't wipe out a better rebate" {
   with_server(() => {
@@ -124,5 +118,17 @@ test "agreements are compared singly, even if two would pay more together" {
     high = acme.agree(flat(5, pair))
     spend(acme, "a", 100_000)
     expect earned(acme, [pair[0], pair[1], high]) == ["0.00", "0.00", "5000.00"]
+  })
+}
+
+test "an agreement that's passed over still takes its lines" {
+  with_server(() => {
+    acme = Office.open()
+    worse = acme.agree(flat(2))
+    better = acme.agree(flat(5, [worse]))
+    spend(acme, "a", 1000)
+    expect amounts(acme.prepare_for("2026-Q1", [worse])) == []
+    expect earned(acme, [worse, better]) == ["0.00", "50.00"]
+    expect amounts(acme.prepare_for("2026-Q1", [better])) == [(better, "50.00")]
   })
 }

@@ -131,6 +131,21 @@ pub fn Office.prepare(self, quarter: Str) -> Reply {
   @buyer.post(@path("/claims"), json.object().put("quarter", quarter).finish())
 }
 
+pub fn choice(quarter: Str, ids: [Int]) -> Text {
+  json.object().put("quarter", quarter).put("agreement_ids", ids).finish()
+}
+
+pub fn Office.prepare_for(self, quarter: Str, ids: [Int]) -> Reply {
+  @buyer.post(@path("/claims"), choice(quarter, ids))
+}
+
+// Each claim's agreement and amount.
+pub fn amounts(prepared: Reply) -> List<(Int, Text)> {
+  List.filled_by(prepared.int_at("claims.size"), at => {
+    (prepared.int_at("claims.{at}.agreement_id"), prepared.json_at("claims.{at}.amount"))
+  })
+}
+
 // Each line is an agreement's id, and an amount.
 pub fn credit(number: Str, lines: [(Int, Money)]) -> Text {
   items = lines.map(
