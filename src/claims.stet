@@ -108,6 +108,26 @@ fn check_choice(ids: [Int], agreed: [Int]) {
   }
 }
 
+// When a line moves between agreements that exclude each other, one gives it back as the other
+// claims it. Passing over the first would leave it claimed under both. A claim doesn't keep its
+// lines, so anything that the first has to give back may be such a line.
+fn refuse_double_claims(request: Request, standings: [Standing], earlier: [Claim]) {
+  for passed in standings {
+    if request.chooses(passed) or unclaimed(passed, earlier) >= 0 { continue }
+    for chosen in standings {
+      if request.chooses(chosen)
+          and chosen.agreement.clashes_with(passed.agreement)
+          and unclaimed(chosen, earlier) > 0 {
+        (owing, claiming) = (passed.agreement.id, chosen.agreement.id)
+        fail error.conflict(
+          "Choose agreement {owing} too. It has money to give back, which {claiming} may be claiming again.",
+          code: "give_back_needed",
+        )
+      }
+    }
+  }
+}
+
 data Prepared is Json { claims: List<Claim>, total: Money }
 
 // The latest quarter may be prepared again, which only claims what has changed since.
@@ -166,8 +186,10 @@ fn prepare_claims(buyer: Buyer, edit tx: Tx, supplier: Int, request: Request) ->
   }
 
   earlier = all_on(edit tx, supplier)
+  standings = purchases.standings(edit tx, supplier, last_day)
+  refuse_double_claims(request, standings, earlier)
   var claims = List<Claim>()
-  for standing in purchases.standings(edit tx, supplier, last_day) {
+  for standing in standings {
     amount = unclaimed(standing, earlier)
     if amount != 0 and request.chooses(standing) {
       claims.push(save(edit tx, buyer, locked, request.quarter, standing, amount))
