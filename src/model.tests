@@ -343,20 +343,45 @@ fn Model.delete_write_off(edit self, edit rng: Rng) {
   @write_offs.retain(one => one.id != id)
 }
 
+fn Model.would_claim_twice(self, chosen: [Int], lines: [Line]) -> Bool {
+  owing =
+    @deals.filter(deal => not chosen.has(deal.id) and @earned(deal, lines) < deal.claimed().units)
+  @deals
+    .filter(deal => chosen.has(deal.id) and @earned(deal, lines) > deal.claimed().units)
+    .any(
+      deal => owing.any(
+        other => deal.terms.excludes.has(other.id) or other.terms.excludes.has(deal.id)
+      )
+    )
+}
+
+fn Model.prepare_some(edit self, edit rng: Rng, quarter: Int) {
+  chosen = rng.sample(@deals.map(deal => deal.id), 1 + rng.below(@deals.size))
+  @check_prepared(@acme.prepare_for("2026-Q{quarter}", chosen), quarter, chosen)
+}
+
 fn Model.prepare(edit self, quarter: Int) {
-  reply = @acme.prepare("2026-Q{quarter}")
+  @check_prepared(@acme.prepare("2026-Q{quarter}"), quarter, @deals.map(deal => deal.id))
+}
+
+fn Model.check_prepared(edit self, reply: Reply, quarter: Int, chosen: [Int]) {
   if quarter < @last_prepared {
     expect reply.text_at("code") == "quarter_passed"
     return
   }
 
-  @last_prepared = quarter
   lines = @lines(quarter_ends[quarter - 1])
+  if @would_claim_twice(chosen, lines) {
+    expect reply.text_at("code") == "give_back_needed"
+    return
+  }
+
+  @last_prepared = quarter
   var expected = List<Claim>()
   for at in 0..@deals.size {
     deal = @deals[at]
     earned = Money.units(@earned(deal, lines))
-    if earned == deal.claimed() { continue }
+    if earned == deal.claimed() or not chosen.has(deal.id) { continue }
     due = Claim {
       id: reply.int_at("claims.{expected.size}.id"),
       agreement_id: deal.id,
@@ -633,7 +658,8 @@ test "a year of agreements, purchases, returns, claims and credits agrees with a
         for _ in 0..5 { model.buy(edit rng) }
         for _ in 0..2 { model.send_back(edit rng) }
         model.receive(edit rng)
-        model.prepare(quarter)
+        model.prepare_some(edit rng, quarter)
+        if rng.below(2) == 0 { model.prepare(quarter) }
         for _ in 0..2 {
           model.write_off(edit rng)
           model.receive(edit rng)
@@ -643,6 +669,7 @@ test "a year of agreements, purchases, returns, claims and credits agrees with a
 
         // The quarter is prepared again after some changes, or else an earlier one is refused.
         for _ in 0..8 { model.amend(edit rng) }
+        model.prepare_some(edit rng, quarter)
         model.prepare(if rng.below(4) == 0 { max(quarter - 1, 1) } else { quarter })
         model.compare(edit rng)
       }
