@@ -1,5 +1,8 @@
 #!/usr/bin/env python3
-"""Names 5,000 claims in one credit, writes some off through two servers at once, and ages the rest."""
+"""Names 5,000 claims in one credit, writes some off through two servers at once, and ages the rest.
+
+It then prepares more claims, for chosen agreements.
+"""
 import os
 from concurrent.futures import ThreadPoolExecutor
 from service import PORTS, add, call, hire, two_servers
@@ -43,3 +46,20 @@ with two_servers():
     assert (debts["unpaid"], debts["written_off"]) == (outstanding, 10 * 3)
 
     call(clerk, "DELETE", f"{acme}/credits/{credit}", status=204)
+
+    # One agreement is prepared alone, and then the longest list claims for the rest.
+    ids = [one["agreement_id"] for one in claims[:AGREEMENTS]]
+    lines = [{"sku": "p", "category": "pumps", "amount": 1000}]
+    add(clerk, f"{acme}/invoices", {"number": "late", "date": "2025-02-01", "lines": lines})
+    for chosen, expected in [(ids[:1], ids[:1]), (ids[::-1], ids[1:])]:
+        prepared = call(buyer, "POST", f"{acme}/claims", {"quarter": "2025-Q1", "agreement_ids": chosen})
+        assert [(one["agreement_id"], one["amount"]) for one in prepared["claims"]] == [(id, 20) for id in expected]
+
+    # They all owe 20.00 after a return, and half are passed over while the others give it back.
+    late = call(clerk, "GET", f"{acme}/invoices?number=late")["items"][0]["id"]
+    add(clerk, f"{acme}/invoices/{late}/returns", {"number": "r", "date": "2025-06-01", "lines": [{"line": 1, "amount": 1000}]})
+    half = ids[::2]
+    assert call(buyer, "POST", f"{acme}/claims", {"quarter": "2025-Q1", "agreement_ids": half})["total"] == -20 * len(half)
+
+    refused = call(buyer, "POST", f"{acme}/claims", {"quarter": "2025-Q1", "agreement_ids": [1] * 340_000}, 400)
+    assert refused["field"] == "agreement_ids"
