@@ -112,18 +112,16 @@ fn check_choice(ids: [Int], agreed: [Int]) {
 // claims it. Passing over the first would leave it claimed under both. A claim doesn't keep its
 // lines, so anything that the first has to give back may be such a line.
 fn refuse_double_claims(request: Request, standings: [Standing], earlier: [Claim]) {
-  for passed in standings {
-    if request.chooses(passed) or unclaimed(passed, earlier) >= 0 { continue }
-    for chosen in standings {
-      if request.chooses(chosen)
-          and chosen.agreement.clashes_with(passed.agreement)
-          and unclaimed(chosen, earlier) > 0 {
-        (owing, claiming) = (passed.agreement.id, chosen.agreement.id)
-        fail error.conflict(
-          "Choose agreement {owing} too. It has money to give back, which {claiming} may be claiming again.",
-          code: "give_back_needed",
-        )
-      }
+  owing = standings.filter(passed => not request.chooses(passed) and unclaimed(passed, earlier) < 0)
+  for chosen in standings {
+    rival =
+      owing.first_where(passed => passed.agreement.clashes_with(chosen.agreement)) else continue
+    if request.chooses(chosen) and unclaimed(chosen, earlier) > 0 {
+      (giver, taker) = (rival.agreement.id, chosen.agreement.id)
+      fail error.conflict(
+        "Choose agreement {giver} too. It has money to give back, which {taker} may be claiming again.",
+        code: "give_back_needed",
+      )
     }
   }
 }
