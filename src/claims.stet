@@ -91,8 +91,19 @@ data Request { quarter: Quarter, agreement_ids: Choice? = none }
 Request is Json { null_is_none = false }
 
 fn Request.chooses(self, standing: Standing) -> Bool {
+  claim result == is_chosen(self, standing)
+
   ids = @agreement_ids else return true
   ids.has(standing.agreement.id)
+}
+
+spec fn is_chosen(request: Request, standing: Standing) -> Bool {
+  if request.agreement_ids is some(ids) { ids.has(standing.agreement.id) } else { true }
+}
+
+spec fn are_exclusive(one: Standing, other: Standing) -> Bool {
+  one.agreement.terms.excludes.has(other.agreement.id)
+    or other.agreement.terms.excludes.has(one.agreement.id)
 }
 
 fn check_choice(ids: [Int], agreed: [Int]) {
@@ -112,6 +123,16 @@ fn check_choice(ids: [Int], agreed: [Int]) {
 // claims it. Passing over the first would leave it claimed under both. A claim doesn't keep its
 // lines, so anything that the first has to give back may be such a line.
 fn refuse_double_claims(request: Request, standings: [Standing], earlier: [Claim]) {
+  claim fails == any passed in standings {
+    not is_chosen(request, passed)
+      and left_to_claim(passed, earlier) < 0
+      and any chosen in standings {
+        is_chosen(request, chosen)
+          and are_exclusive(chosen, passed)
+          and left_to_claim(chosen, earlier) > 0
+      }
+  }
+
   owing = standings.filter(passed => not request.chooses(passed) and unclaimed(passed, earlier) < 0)
   for chosen in standings {
     rival =
@@ -145,11 +166,13 @@ fn prepare_claims(buyer: Buyer, edit tx: Tx, supplier: Int, request: Request) ->
       and through == request.quarter.last_day()
   }
 
-  // Each claim is what those figures leave to claim, and none that's due is left out.
+  // Each claim is for a chosen agreement, and is what those figures leave to claim. The figures
+  // don't depend on the choice, and no chosen agreement with something to claim is left out.
   claim before save(_, _, _, _, standing, amount) {
     last all_on returned earlier
       and last purchases.standings returned standings
       and standings.has(standing)
+      and is_chosen(request, standing)
       and amount != 0
       and amount.units == left_to_claim(standing, earlier)
   }
@@ -159,7 +182,20 @@ fn prepare_claims(buyer: Buyer, edit tx: Tx, supplier: Int, request: Request) ->
       and last purchases.standings returned standings
       and every due in standings {
         left_to_claim(due, earlier) == 0
+          or not is_chosen(request, due)
           or any save(_, _, _, _, saved, _) returned _ { identical(saved, due) }
+      }
+  }
+
+  // We never ask for more under one agreement while leaving too much claimed under one that it
+  // excludes.
+  claim before save(_, _, _, _, standing, amount) {
+    last all_on returned earlier
+      and last purchases.standings returned standings
+      and every other in standings {
+        if amount > 0 and are_exclusive(standing, other) and left_to_claim(other, earlier) < 0 {
+          is_chosen(request, other)
+        }
       }
   }
 
@@ -187,7 +223,13 @@ fn prepare_claims(buyer: Buyer, edit tx: Tx, supplier: Int, request: Request) ->
   standings = purchases.standings(edit tx, supplier, last_day)
   refuse_double_claims(request, standings, earlier)
   var claims = List<Claim>()
-  for standing in standings {
+  for at, standing in standings {
+    invariant every due in standings[..at] {
+      left_to_claim(due, earlier) == 0
+        or not is_chosen(request, due)
+        or any save(_, _, _, _, saved, _) returned _ { identical(saved, due) }
+    }
+
     amount = unclaimed(standing, earlier)
     if amount != 0 and request.chooses(standing) {
       claims.push(save(edit tx, buyer, locked, request.quarter, standing, amount))
