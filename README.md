@@ -78,6 +78,17 @@ where that helps.
 
 Account 1 signs in with `ADMIN_TOKEN` alone. To replace that, change the setting and restart.
 
+### Claiming for some agreements
+`POST …/claims` claims for all of a supplier's agreements, unless it has a list of them, as in
+`{"quarter": "2026-Q1", "agreement_ids": [1]}`. Each chosen one gets the claim that it would without the
+list, and what the others have earned waits until they're next prepared. A list that's empty or null,
+repeats an id, or has one that isn't this supplier's gets 400. Quarters are still the supplier's, so once
+one is prepared for any agreement, no earlier one can be prepared for any.
+
+**An agreement that has money to give back can't be passed over while one that it excludes claims more,**
+since the same lines might then be claimed under both. It's enough for either to name the other. The reply
+is 409, with the code `give_back_needed`, and names the agreement to add to the list.
+
 ### Credits and write-offs
 A credit's line that has a `claim_id` pays that claim first. The other lines pay the oldest claims, and
 NOTES.md has the whole order. A write-off that's more than its claim has outstanding gets 409, with the
@@ -138,7 +149,12 @@ does. So each starts from the rows that were read, and stops at the values that 
   of a quarter's end. Adding them up changes neither what counts nor what earns.
 - Each claim that's saved is what was earned on the purchases up to its quarter's last day, less that
   agreement's earlier claims, all read after its supplier was locked. When a quarter is prepared, no
-  agreement with something to claim or give back is left out. No other code writes a claim.
+  chosen agreement with something to claim or give back is left out, and no other gets a claim. With no
+  list, all are chosen. No other code writes a claim.
+- What's earned is worked out from all of the supplier's agreements, whichever are chosen. So once an
+  agreement is prepared, its claims add up to that figure, however often it was passed over.
+- No positive claim is saved while an agreement that it excludes is left with more claimed than it had
+  earned by that quarter's end. That rule refuses no other choice.
 - Each positive claim is exactly its withdrawn, credited, written-off and outstanding parts, and none
   is negative. Matching loses no credit and uses none twice. What's outstanding or written off is what
   was claimed less what was credited, or else zero.
@@ -178,8 +194,9 @@ function that's added there isn't covered.
   write-offs, gives a line its invoice's date and a claim its due date, groups the lines as
   src/groups.stet says, and saves each figure in the right column.
 - Which quarters may be prepared, and the other refusals and limits. The proofs about claims would
-  still hold if every quarter were refused. That includes refusing a write-off of more than is
-  outstanding, and a line that names a negative claim.
+  still hold if every quarter were refused. That includes refusing a bad `agreement_ids`, a write-off of
+  more than is outstanding, and a line that names a negative claim, and that a refusal saves nothing.
+- The order of a quarter's claims in the reply.
 - That a statement or a report gives each agreement its own claims and credits, gives each claim its
   own named lines and write-offs, and shows the proved figures.
 - Which lines `…/lines` lists, and which agreements the tiers report does. That the ageing report is
