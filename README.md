@@ -132,75 +132,89 @@ therefore move between agreements during a year, and the next claim makes up the
   deals that it excludes, though together they'd pay 6%.
 
 ## What's proved, checked and tested
-**Proved, for every input.** A proof covers the calls that return, and can't see what a SQL statement
-does. So each starts from the rows that were read, and stops at the values that are sent to be saved.
-- A line counts, or is eligible, just when it's in the agreement's period and scope. An agreement's
-  totals are the sums of the lines that count and that earn, each less what was returned of it.
+**Proved, for every input.** A proof can't see what a SQL statement does. So each starts from the rows
+that were read, and stops at the figures that are handed on to be saved or shown. None says that a
+request succeeds: the proofs about claims would still hold if every quarter were refused.
+
+What's earned:
+- A line counts toward a threshold just when it's in the agreement's period and `counts` picks it out.
+  It's eligible just when it's in the period and `earns` does. An agreement's totals are the sums of the
+  lines that count and that earn, each less what was returned of it.
 - A return comes off what counts, in full, under just the agreements that count its purchase. The
-  calculation never reads the table that has a return's own date.
+  calculation never reads a return's own date.
 - The tier reached and the distance to the next are right. A rebate is the exact amount rounded to
   the nearest cent, is nothing below the first threshold, and is never more than the lines that earn.
-- A line never earns under two agreements that exclude each other. An eligible line earns under an
-  agreement that has reached a tier, unless it earns under one that's ranked ahead and clashes. Its
-  verdict has the right reason, and `lost_to` names the first agreement that took it.
 - Agreements are ranked by priority, then by exact rate, and then by id. An agreement that takes a
   line from another has the higher priority, or else would pay at least as much on any amount.
-- Lines that src/groups.stet puts in one group are alike to every agreement, and are on the same side
-  of a quarter's end. Adding them up changes neither what counts nor what earns.
-- Each claim that's saved is what was earned on the purchases up to its quarter's last day, less that
-  agreement's earlier claims, all read after its supplier was locked. When a quarter is prepared, no
-  chosen agreement with something to claim or give back is left out, and no other gets a claim. With no
-  list, all are chosen. No other code writes a claim.
-- What's earned is worked out from all of the supplier's agreements, whichever are chosen. So once an
-  agreement is prepared, its claims add up to that figure, however often it was passed over.
-- No positive claim is saved while an agreement that it excludes is left with more claimed than it had
-  earned by that quarter's end. That rule refuses no other choice.
+- A line never earns under two agreements that exclude each other. Once an agreement has reached a tier,
+  each eligible line earns under it, unless the line earns under a higher-ranked one and the two exclude
+  each other. A line's verdict has the right reason, and `lost_to` names the first agreement that took it.
+- For speed, lines that no agreement can tell apart are added up first. The rule for that, in
+  src/groups.stet, changes neither what counts nor what earns, and never mixes lines from both sides of
+  the end of the quarter that's being claimed.
+
+Claims:
+- Each claim is what its agreement earned on the purchases up to the quarter's last day, less the claims
+  from earlier requests, all read after the supplier was locked. Only preparing a quarter writes a claim.
+- Every chosen agreement with something to claim or give back gets a claim, and no other does. With no
+  list, all are chosen. That each gets only one isn't proved, but the database checks it.
+- What's earned is worked out from all of the supplier's agreements, whichever are chosen. So an
+  agreement's next claim is for all that it still lacks, however often it was passed over.
+- An agreement gets no positive claim while one that it excludes is passed over with money to give back.
+  That rule refuses no other choice. It goes by totals, so a line that has moved can still be behind an
+  old claim under one agreement and a new claim under the other.
+
+Credits, write-offs and reports. An agreement's pool is its credit that names no claim, or that's more
+than the named claim needs.
 - Each positive claim is exactly its withdrawn, credited, written-off and outstanding parts, and none
-  is negative. Matching loses no credit and uses none twice. What's outstanding or written off is what
-  was claimed less what was credited, or else zero.
+  is negative. Matching loses no credit and uses none twice. An agreement's outstanding and written-off
+  amounts add up to what was claimed less what was credited, or else zero.
 - Negative claims cancel the oldest claims first. The pool pays no claim while another lacks what was
-  sent for it by name, and takes payments back from the newest first. It pays what's outstanding and
-  then what's written off, each oldest first.
-- No more of a claim is written off than managers entered, and all of that is while any of the claim
-  is outstanding. Nothing is written off while credit is unmatched. Write-offs play no part in an
-  agreement's earned, claimed, credited or overpaid figures.
+  sent for it by name. It pays what's outstanding and then what's written off, each oldest first. A
+  negative pool takes payments back from the newest claim first.
+- No more of a claim is written off than managers entered, and while any of it is outstanding, all that
+  they entered counts. Nothing is written off while the agreement has unmatched credit. Write-offs play
+  no part in an agreement's earned, claimed, credited or overpaid figures.
 - For each supplier, the unpaid report lists just the agreements that aren't settled, and adds up
   what's unpaid, overpaid and written off separately.
 - Of the claims that the ageing report is given, each outstanding cent is in exactly one column, which
   is the right one for its days overdue. The claims that it lists add up to the same total.
+
+Who may write. These take src/access.stet as it is. Only that file can reach a table, and a function
+that's added there isn't covered.
 - A route for buyers, clerks or managers lets in just the callers who signed in with that role. Code
   can't write agreements or claims without a buyer, invoices, returns or credits without a clerk, or
   write-offs without a manager.
-- Each write to a supplier's records takes the supplier's lock before it reads any of them.
-
-What these say about tables takes src/access.stet as it is. Only that file can reach a table, and a
-function that's added there isn't covered.
+- Each route that writes a supplier's records asks for the supplier's lock before it reads any of them.
+  A new route is only covered once it's listed in src/main.stet.
 
 **Checked by the database on every write:**
-- An agreement's claims add up to what the newest says was earned, and no claim is changed or deleted.
-  The database doesn't work that figure out again from the lines.
+- An agreement's claims add up to what the newest says was earned, so the same money can't be claimed
+  twice. The database doesn't work that figure out again from the lines. No claim is changed or deleted.
 - A line's `returned` is the sum of its returns, and is no more than the line. A return's lines are
   all on the invoice that it was entered against.
 - An invoice's total is the sum of its lines. What a supplier has invoiced equals a tally of its
   invoices that a trigger keeps.
-- An agreement's credits never add up to less than zero, and no invoice, return or credit number is
-  repeated.
-- A line only names a claim of its own agreement, and the lines that name a claim never add up to less
-  than zero. A claim's write-offs never add up to more than the claim.
+- A supplier's invoice numbers don't repeat, and nor do its credit numbers. A return's number doesn't
+  repeat on one invoice, but can on another.
+- A credit's line only names a claim of its own agreement. Neither an agreement's credits nor the lines
+  that name one claim add up to less than zero. A claim's write-offs never add up to more than the claim.
 - Account 1 has no stored token.
 
 **Only tested:**
 - The SQL. That includes that it reads all of a supplier's agreements, lines, claims, credits and
   write-offs, gives a line its invoice's date and a claim its due date, groups the lines as
-  src/groups.stet says, and saves each figure in the right column.
-- Which quarters may be prepared, and the other refusals and limits. The proofs about claims would
-  still hold if every quarter were refused. That includes refusing a bad `agreement_ids`, a write-off of
-  more than is outstanding, and a line that names a negative claim, and that a refusal saves nothing.
-- The order of a quarter's claims in the reply.
-- That a statement or a report gives each agreement its own claims and credits, gives each claim its
-  own named lines and write-offs, and shows the proved figures.
-- Which lines `…/lines` lists, and which agreements the tiers report does. That the ageing report is
-  given the same claims as the statements, and lists each under its own ids and in order.
+  src/groups.stet says, and saves each figure in the right column. It also includes that the lock makes
+  writes take turns.
+- Which quarters may be prepared, and the other refusals and limits, such as those of a bad
+  `agreement_ids`, a write-off of more than is outstanding, and a credit that names a negative claim.
+  That a refusal saves nothing.
+- That the reply to preparing a quarter lists the claims that were saved, in order, with their total.
+- That a statement or a report gives each agreement its own credits and its own claims, oldest first,
+  gives each claim its own named lines and write-offs, and shows the proved figures.
+- Which lines `…/lines` lists, and that it shows their verdicts for the agreement and day asked for.
+- Which agreements the tiers report lists. That the ageing report is given the same claims as the
+  statements, and lists each under its own ids and in order.
 - Signing in, and that the reports are routes for managers and the accounts for admins.
 - That a code is spelled the same when it's read back.
 - That no new code has an odd character, which is tried on all of Unicode and in every field, and that
