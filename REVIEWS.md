@@ -42,3 +42,46 @@ README.md or NOTES.md names each of these, at least in part, so none is counted 
    number can be entered against two invoices, which takes it off twice.
 7. **A priority can cost the whole rebate.** README.md's example does earn 0.00 in place of 2,000.00,
    with no warning.
+
+## 2027-01-08, second review, of b2f48fb
+**One bug found.** The built server ran on Postgres 15, with its default planner and autovacuum settings.
+
+### Bug: an ordinary supplier that's new to a large office can't be claimed on
+**Input,** all through the API. Each supplier has one agreement, a flat 2% on everything for 2025 and 2026.
+Each invoice has six lines of 100.00, and is dated on a random day of 2026.
+1. Enter 13 suppliers, with about 20,000 invoices each (255,000 in all). Wait a minute or so, until
+   `pg_stat_user_tables` shows that autovacuum has analyzed `invoice` and `invoice_line` since.
+2. Add one more supplier, with its agreement and 20,000 invoices.
+3. Send `POST /suppliers/14/claims` with `{"quarter": "2026-Q4"}`.
+
+**The right answer** is a claim of 240,000.00, in about a second at most. That's only 120,000 lines, and
+README.md gives one second for a million. An older supplier of just the same size took 0.1 seconds.
+
+**The program** worked for 60 seconds and answered 503, and saved no claim. It did that again six minutes
+later, after a restart, and again for another new supplier.
+- A clerk's invoice for that supplier, sent during the claim, waited 30 seconds and got 503.
+- After the restart, its statement, its `…/lines` and the whole office's `/reports/unpaid` each got 504 after
+  60 seconds. Before the restart, the statement and the report were quick, so reads don't always show it.
+- Smaller ones are slow too. Beside eight suppliers of 20,000 invoices, a new one's claim took 0.9 seconds
+  with 2,000 invoices, 5 with 5,000, 21 with 10,000 and 43 with 15,000. At that size `/reports/tiers` took
+  44 seconds as well.
+- It lasted until Postgres next analyzed those tables, which by default waits for a tenth of their rows to
+  change. After a manual `analyze`, the same claim took 0.1 seconds and was right. So don't run one between
+  steps 2 and 3.
+
+### Also tried, with nothing wrong
+- Upgrading databases that the builds of 11d808c, 4663c3c and e4cbc08 had filled, the first two with codes
+  that are now refused. Records, searches and figures were unchanged, and an old `Idempotency-Key` got its
+  first reply. The old build went on working beside the new one.
+- Small pages of invoices, lines and agreements, with tied dates and dates back to the year 1. Cursors that
+  were garbled or from another list. Every page of each report, over 1,500 suppliers.
+- Codes with quotes, backslashes, braces or `NULL`, in terms, lines and searches. NUL and half a surrogate
+  pair in names. Terms of the wrong shape, or with escaped keys, as a way past the check on codes.
+- One key used by two clerks, or on two suppliers. Replaced and revoked tokens, a second admin, and a new
+  `ADMIN_TOKEN`.
+- Cutting the database's connections while six callers entered invoices and claimed, retrying with keys.
+  All 900 invoices were saved once, and the claims added up. Also 200 readers who hung up on a report.
+- 225,000 of the largest credit lines under one agreement, 40 returns of 5,000 lines on one invoice, and
+  5,000-line documents on a nearly empty database and for the new supplier above. Each took about a second
+  or less.
+- README.md's example session, which gives the figures in its comments.
