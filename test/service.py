@@ -26,6 +26,13 @@ def call(token, method, path, body=None, status=200, port=PORTS[0]):
     return json.loads(text, parse_float=Decimal) if text else None
 
 
+def within(seconds, token, method, path, *rest, **options):
+    began = time.monotonic()
+    reply = call(token, method, path, *rest, **options)
+    assert (took := time.monotonic() - began) < seconds, f"{method} {path} took {took:.1f} s"
+    return reply
+
+
 def add(token, path, body):
     return call(token, "POST", path, body, 201)["id"]
 
