@@ -29,6 +29,8 @@
 13. Choosing agreements to claim for changes nothing that any agreement has earned.
 14. An agreement that's passed over loses nothing: once it's prepared, its claims add up to what they
     would if it had never been passed over.
+15. A supplier that has just been entered is no slower to claim on or report on than an old one of the
+    same size, with nobody tending the database.
 
 ## Other rules
 - There's one currency. A line's amount is what counts, so clerks enter it net of discounts and tax.

@@ -1,4 +1,5 @@
 // Reads what was bought from a supplier, in the form that earnings.stet works on.
+import error
 import json
 import serving
 import sql { Row }
@@ -14,13 +15,24 @@ import ./terms { Purchase }
 pub data Line { invoice_id: Int, line: Int, purchase: Purchase }
 pub Line is Row
 
-// Every line, with all of its returns, whenever they were made.
-pub fn lines(supplier: Int) -> sql.Rows<Line> {
-  """
+// Lends `query` every line, with all of its returns, whenever they were made.
+//
+// Postgres expects one row of a supplier that it hasn't analyzed yet, so left to itself it may
+// compare every line with every invoice. Only a nested loop does that, and they're off meanwhile.
+pub fn with_lines<R: Owned>(
+  edit tx: Tx,
+  supplier: Int,
+  query: fn(edit Tx, sql.Rows<Line>) -> R fails error.Error,
+) -> R {
+  _ = tx.all<Text?>("select set_config('enable_nestloop', 'off', true)")
+  found = query(edit tx, """
     select invoice_id, line, date, sku, category, amount, returned
     from {access.invoice_lines(supplier)}
     join {access.invoices(supplier)} on invoice.id = invoice_line.invoice_id
-    """
+    """)
+
+  _ = tx.all<Text?>("select set_config('enable_nestloop', null, true)")  // back to its default
+  found
 }
 
 // Adds up the lines that have the same `groups.Key`. Any of a group's dates and codes can stand for
@@ -29,16 +41,16 @@ fn totals(edit tx: Tx, supplier: Int, known: Distinctions) -> List<Purchase> {
   Distinctions { starts, ends, skus, categories } = known
   if starts.is_empty() { return [] }  // There are no agreements.
 
-  tx.all<Purchase>("""
+  with_lines(edit tx, supplier, (same, lines) => same.all<Purchase>("""
     select min(date) as date, min(sku) as sku, min(category) as category,
       sum(amount) as amount, sum(returned) as returned
-    from {lines(supplier)}
+    from {lines}
     group by
       width_bucket(date, {starts}::date[]),
       width_bucket(date - 1, {ends}::date[]),
       case when {as_keys(skus)}::jsonb ? sku then sku end,
       case when {as_keys(categories)}::jsonb ? category then category end
-    """)
+    """))
 }
 
 // Postgres finds an object's key by a binary search, whatever plan it picks. With an array, a

@@ -123,8 +123,11 @@ fn decide_lines(
   at = error.found(ranking.contenders.find_where(contender => contender.agreement.id == id))
   agreed = ranking.contenders[at].agreement.terms
   last = min(agreed.ends_on, through else agreed.ends_on)
-  rows = purchases.lines(supplier).where("date between {agreed.starts_on} and {last}")
-  page = tx.page<purchases.Line>(rows, "invoice_id, line", wanted)
+  page = purchases.with_lines(edit tx, supplier, (same, lines) => {
+    in_period = lines.where("date between {agreed.starts_on} and {last}")
+    same.page<purchases.Line>(in_period, "invoice_id, line", wanted)
+  })
+
   items = page.items.map(line => DecidedLine {
     invoice_id: line.invoice_id,
     line: line.line,
