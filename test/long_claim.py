@@ -1,8 +1,21 @@
 #!/usr/bin/env python3
-"""Prepares a claim that takes several seconds to work out, while its transaction waits."""
-from service import add_costly_supplier, call, hire, two_servers
+"""Works out rebates that take several seconds, on the one core that a clerk's requests also need."""
+import os, time
+from service import add, add_costly_supplier, call, hire, longest_wait, two_servers
 
+os.environ["STET_CORES"] = "1"
 with two_servers():
-    buyer = hire("buyer")
-    costly, _ = add_costly_supplier(buyer, hire("clerk"), invoices=12)
-    assert call(buyer, "POST", f"{costly}/claims", {"quarter": "2025-Q1"})["total"] == 200 * 12 * 100
+    buyer, clerk, manager = hire("buyer"), hire("clerk"), hire("manager")
+    costly, agreement = add_costly_supplier(buyer, clerk, invoices=30)
+    bolt = f"/suppliers/{add(buyer, '/suppliers', {'code': 'bolt', 'name': 'Bolt'})}"
+
+    def beside_the_clerk(*request):
+        began = time.monotonic()
+        reply, wait = longest_wait(clerk, bolt, lambda: call(*request))
+        took = time.monotonic() - began
+        assert wait < max(took / 3, 1), f"the clerk waited {wait:.1f} s of the {took:.1f} s of {request[2]}"
+        return reply
+
+    assert beside_the_clerk(buyer, "POST", f"{costly}/claims", {"quarter": "2025-Q1"})["total"] == 200 * 30 * 100
+    for path in [f"{agreement}/statement", f"{agreement}/lines", "/reports/unpaid", "/reports/tiers"]:
+        beside_the_clerk(manager, "GET", path)

@@ -1,5 +1,6 @@
 """What the scripts share: two copies of the built server, and calls to them."""
 import json, os, subprocess, sys, time, urllib.error, urllib.request
+from concurrent.futures import ThreadPoolExecutor
 from contextlib import contextmanager
 from decimal import Decimal
 
@@ -11,7 +12,7 @@ def call(token, method, path, body=None, status=200, port=PORTS[0]):
     request = urllib.request.Request(
         f"http://127.0.0.1:{port}{path}",
         method=method,
-        data=None if body is None else json.dumps(body).encode(),
+        data=None if body is None else json.dumps(body, ensure_ascii=False).encode(),
         headers={"authorization": f"Bearer {token}", "content-type": "application/json"},
     )
     began = time.monotonic()
@@ -67,6 +68,20 @@ def add_costly_supplier(buyer, clerk, invoices):
         add(clerk, f"{supplier}/invoices", {"number": f"{n}", "date": "2025-02-01", "lines": lines})
 
     return supplier, f"{supplier}/agreements/{agreement}"
+
+
+def longest_wait(clerk, supplier, work):
+    """Enters invoices for as long as `work` runs. Returns its result, and the longest that one took."""
+    lines, waits = [{"sku": "P", "category": "pumps", "amount": 1}], []
+    with ThreadPoolExecutor() as pool:
+        working = pool.submit(work)
+        while not working.done():
+            began = time.monotonic()
+            add(clerk, f"{supplier}/invoices", {"number": f"{began}", "date": "2025-02-01", "lines": lines})
+            waits.append(time.monotonic() - began)
+            time.sleep(0.02)
+
+    return working.result(), max(waits)
 
 
 def wait_until_up(port):
