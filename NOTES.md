@@ -31,6 +31,7 @@
     would if it had never been passed over.
 15. A supplier that has just been entered is no slower to claim on or report on than an old one of the
     same size, with nobody tending the database.
+16. Working out one supplier's claim never makes a request about another fail.
 
 ## Other rules
 - There's one currency. A line's amount is what counts, so clerks enter it net of discounts and tax.

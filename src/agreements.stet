@@ -22,9 +22,21 @@ data Stored is Row { id: Int, terms: json.AsText<Terms> }
 
 fn Stored.agreement(self) -> Agreement { Agreement { id: @id, terms: @terms.value } }
 
+// The longest terms take seconds to read all together, so other requests get turns between batches.
+const batch_size = 10
+
 pub fn all_with(edit tx: Tx, supplier: Int) -> List<Agreement> {
-  tx.all<Stored>("select id, terms from {access.agreements(supplier)} order by id")
-    .map(stored => stored.agreement())
+  var all = List<Agreement>()
+  loop {
+    after = all.last()?.id else 0
+    batch = tx.all<Stored>("""
+      select id, terms from {access.agreements(supplier)} where id > {after}
+      order by id limit {batch_size}
+      """)
+
+    all.append(batch.map(stored => stored.agreement()))
+    if batch.size < batch_size { return all }
+  }
 }
 
 pub fn ids_with(edit tx: Tx, supplier: Int) -> List<Int> {

@@ -131,3 +131,18 @@ test "an agreement names the same goods once it's saved, and doesn't stop the re
     expect entered.text_at("field") == "earns.except.categories[1]"
   })
 }
+
+test "every agreement gets its claim, in order, however many batches they're read in" {
+  count = each(batch_size - 1, batch_size, batch_size + 1, 2 * batch_size + 1)
+  with_server(() => {
+    acme = Office.open()
+    bolt = acme.with_supplier("Bolt")
+    ids = List.filled_by(count, _ => {
+      _ = bolt.agree(agreement())
+      acme.agree(agreement())
+    })
+
+    _ = acme.buy("a", "2026-02-01", [("pumps", 1000)])
+    expect office.amounts(acme.prepare("2026-Q1")).map(claimed => claimed.0) == ids
+  })
+}

@@ -1,4 +1,5 @@
-// Decides which lines earn under each of a supplier's agreements, and adds up what they earn.
+// Decides which lines earn under each of a supplier's agreements, and adds up what they earn. That
+// can take many seconds, so what tries each purchase under each agreement calls `pause` as it goes.
 import json { Json }
 import time { Date }
 import ./money { Total }
@@ -31,6 +32,10 @@ fn Contender.picks_before(self, other: Contender) -> Bool {
 // the places of those ahead that it clashes with, in order, so that they aren't looked for at every
 // line.
 pub type Ranking { pub readonly contenders: List<Contender>, rivals: List<List<Int>> }
+  claim every at in 0..@contenders.size {
+    every ahead in 0..at { not outranks(@contenders[at], @contenders[ahead]) }
+  }
+
   claim @rivals.size == @contenders.size
   claim every at in 0..@rivals.size { lists_rivals(@rivals[at], @contenders, at) }
 
@@ -45,20 +50,20 @@ spec fn lists_rivals(places: [Int], ranked: [Contender], at: Int) -> Bool {
     }
 }
 
-pub fn rank(agreements: [Agreement], purchases: [Purchase]) -> Ranking {
-  spec ranked = result.contenders
-  claim is_permutation(ranked.map(contender => contender.agreement), agreements)
-  claim every at in 0..ranked.size {
-    every ahead in 0..at { not outranks(ranked[at], ranked[ahead]) }
+pub fn rank<E>(agreements: [Agreement], purchases: [Purchase], pause: fn() fails E) -> Ranking {
+  claim if succeeds {
+    is_permutation(result.contenders.map(contender => contender.agreement), agreements)
   }
 
-  claim every contender in ranked {
-    contender.counted.units == counted_under(contender.agreement.terms, purchases)
+  claim if succeeds {
+    every contender in result.contenders {
+      contender.counted.units == counted_under(contender.agreement.terms, purchases)
+    }
   }
 
   var contenders = agreements.map(agreement => Contender {
     agreement,
-    counted: counted_toward(agreement, purchases),
+    counted: counted_toward(agreement, purchases, pause),
   })
 
   proof can_be_sorted(contenders)
@@ -107,10 +112,16 @@ pub spec fn counted_under(agreed: Terms, purchases: [Purchase]) -> Int {
   })
 }
 
-fn counted_toward(agreement: Agreement, purchases: [Purchase]) -> Total {
-  claim result.units == counted_under(agreement.terms, purchases)
+fn counted_toward<E>(agreement: Agreement, purchases: [Purchase], pause: fn() fails E) -> Total {
+  claim if succeeds { result.units == counted_under(agreement.terms, purchases) }
 
-  purchases.sum(purchase => if agreement.terms.is_counted(purchase) { purchase.net() } else { 0 })
+  var counted: Total = 0
+  for at, purchase in purchases {
+    if at % 1000 == 0 { pause() }
+    if agreement.terms.is_counted(purchase) { counted += purchase.net() }
+  }
+
+  counted
 }
 
 // `lost_to` has the id of the agreement that the line earns under instead.
@@ -202,19 +213,21 @@ spec fn are_exclusive(one: Contender, other: Contender) -> Bool {
 // `earning` is the value of the lines that earn, and `earned` is the rebate on them.
 pub data Standing { agreement: Agreement, counted: Total, earning: Total, earned: Total }
 
-pub fn Ranking.standings(self, purchases: [Purchase]) -> List<Standing> {
-  claim result.size == @contenders.size
-  claim every at, standing in result {
-    standing.agreement == @contenders[at].agreement
-      and standing.counted == @contenders[at].counted
-      and standing.earning.units == earning_under(@contenders, at, purchases)
-      and standing.earned == tiers.rebate(
-        standing.agreement.terms.basis, standing.agreement.terms.tiers, standing.counted,
-        standing.earning,
-      )
+pub fn Ranking.standings<E>(self, purchases: [Purchase], pause: fn() fails E) -> List<Standing> {
+  claim if succeeds { result.size == @contenders.size }
+  claim if succeeds {
+    every at, standing in result {
+      standing.agreement == @contenders[at].agreement
+        and standing.counted == @contenders[at].counted
+        and standing.earning.units == earning_under(@contenders, at, purchases)
+        and standing.earned == tiers.rebate(
+          standing.agreement.terms.basis, standing.agreement.terms.tiers, standing.counted,
+          standing.earning,
+        )
+    }
   }
 
-  earning = @earning_totals(purchases)
+  earning = @earning_totals(purchases, pause)
   List.filled_by(@contenders.size, at => {
     Contender { agreement, counted } = @contenders[at]
     earned = tiers.rebate(agreement.terms.basis, agreement.terms.tiers, counted, earning[at])
@@ -226,12 +239,15 @@ pub spec fn earning_under(ranked: [Contender], at: Int, purchases: [Purchase]) -
   purchases.sum(purchase => if earns(ranked, at, purchase) { kept(purchase) } else { 0 })
 }
 
-fn Ranking.earning_totals(self, purchases: [Purchase]) -> List<Total> {
-  claim result.size == @contenders.size
-  claim every at, total in result { total.units == earning_under(@contenders, at, purchases) }
+fn Ranking.earning_totals<E>(self, purchases: [Purchase], pause: fn() fails E) -> List<Total> {
+  claim if succeeds { result.size == @contenders.size }
+  claim if succeeds {
+    every at, total in result { total.units == earning_under(@contenders, at, purchases) }
+  }
 
   var totals: List<Total> = List.filled(@contenders.size, 0)
   for purchase in purchases {
+    pause()
     for at, verdict in @verdicts(purchase) {
       if verdict == :earns { totals[at] += purchase.net() }
     }
@@ -253,28 +269,31 @@ pub spec fn is_after(purchase: Purchase, through: Date?) -> Bool {
 }
 
 // What each agreement has earned on what was bought by `through`, in order of id.
-pub fn standings_through(
+pub fn standings_through<E>(
   agreements: [Agreement],
   purchases: [Purchase],
   through: Date?,
+  pause: fn() fails E,
 ) -> List<Standing> {
   spec in_time = bought_by(purchases, through)
-  claim is_permutation(result, rank(agreements, in_time).standings(in_time))
+  claim if succeeds {
+    last rank(ranked, counted, _) returned ranking
+      and last Ranking.standings(used, judged, _) returned found
+      and identical(ranked, agreements)
+      and counted == in_time
+      and identical(used, ranking)
+      and judged == in_time
+      and is_permutation(result, found)
+  }
 
   bought = bought_by(purchases, through)
-  rank(agreements, bought).standings(bought).sorted_by(standing => standing.agreement.id)
+  rank(agreements, bought, pause)
+    .standings(bought, pause)
+    .sorted_by(standing => standing.agreement.id)
 }
 
 // Only a priority can give a line to an agreement that would pay less, on any amount.
-pub proof fn no_line_is_lost_to_less(
-  agreements: [Agreement],
-  purchases: [Purchase],
-  purchase: Purchase,
-  at: Int,
-  amount: Total,
-) {
-  spec ranking = rank(agreements, purchases)
-
+pub proof fn no_line_is_lost_to_less(ranking: Ranking, purchase: Purchase, at: Int, amount: Total) {
   require 0 <= at < ranking.contenders.size
 
   spec loser = ranking.contenders[at]

@@ -25,10 +25,14 @@ fn pumps_and_valves(pumps: Total, valves: Total) -> List<Purchase> {
   [bought("2026-02-01", "p1", "pumps", pumps), bought("2026-03-01", "v1", "valves", valves)]
 }
 
+fn ranked(agreements: [Agreement], purchases: [Purchase]) -> Ranking {
+  rank(agreements, purchases, () => {})
+}
+
 // Each agreement's id, and what it has earned, in order of rank.
 fn earned(agreements: [Agreement], purchases: [Purchase]) -> Text {
-  rank(agreements, purchases)
-    .standings(purchases)
+  ranked(agreements, purchases)
+    .standings(purchases, () => {})
     .map(standing => "{standing.agreement.id}: {standing.earned}")
     .join(", ")
 }
@@ -41,15 +45,15 @@ test "a line goes to the higher priority, and still counts toward the other's th
   purchases = pumps_and_valves(2000, 100)
   agreements = [annual(1), pump_promotion(2)]
   expect earned(agreements, purchases) == "2: 100.00, 1: 2.00"
-  expect rank(agreements, purchases).verdicts(purchases[0]) == [:earns, :lost_to(2)]
-  expect rank(agreements, purchases).verdicts(purchases[1]) == [:not_eligible, :earns]
+  expect ranked(agreements, purchases).verdicts(purchases[0]) == [:earns, :lost_to(2)]
+  expect ranked(agreements, purchases).verdicts(purchases[1]) == [:not_eligible, :earns]
 }
 
 test "an agreement that has reached no tier takes no lines" {
   purchases = pumps_and_valves(1900, 100)
   agreements = [annual(1), pump_promotion(2)]
   expect earned(agreements, purchases) == "2: 0.00, 1: 40.00"
-  expect rank(agreements, purchases).verdicts(purchases[0]) == [:no_tier, :earns]
+  expect ranked(agreements, purchases).verdicts(purchases[0]) == [:no_tier, :earns]
 }
 
 test "on a tie the first agreement wins, whichever of them names the other" {
@@ -65,7 +69,7 @@ fn paying(id: Int, basis: tiers.Basis, threshold: Total, percent: tiers.Percent)
 
 test "a line that two rivals have is lost to the one with the higher rate" {
   purchases = pumps_and_valves(600, 400)
-  ranking = rank([annual(1), paying(2, :everything, 0, 3), paying(3, :excess, 500, 8)], purchases)
+  ranking = ranked([annual(1), paying(2, :everything, 0, 3), paying(3, :excess, 500, 8)], purchases)
   expect ranking.contenders.map(contender => contender.agreement.id) == [3, 2, 1]
   expect ranking.verdicts(purchases[0]) == [:earns, :earns, :lost_to(3)]
 }
@@ -93,9 +97,9 @@ test "an agreement that has lost a line doesn't keep it from a third" {
 
 test "a line that two rivals have is lost to the first, and never to one that lost it too" {
   purchases = pumps_and_valves(600, 400)
-  both = rank([annual(1), annual(2), annual(3, [2, 1])], purchases)
+  both = ranked([annual(1), annual(2), annual(3, [2, 1])], purchases)
   expect both.verdicts(purchases[0]) == [:earns, :earns, :lost_to(1)]
-  chain = rank([annual(1), annual(2, [1]), annual(3), annual(4, [2, 3])], purchases)
+  chain = ranked([annual(1), annual(2, [1]), annual(3), annual(4, [2, 3])], purchases)
   expect chain.verdicts(purchases[0]) == [:earns, :lost_to(1), :earns, :lost_to(3)]
 }
 
@@ -107,13 +111,23 @@ test "a return of one cent can lose a tier, which gives its lines to the next ag
 
 test "a purchase on the last day is included, and one on the next can't even reach a tier" {
   purchases = [bought("2026-04-01", "p1", "pumps", 500), bought("2026-03-31", "p1", "pumps", 600)]
-  [in_march] = standings_through([annual(1)], purchases, day("2026-03-31")) else panic("one")
+  [in_march] =
+    standings_through([annual(1)], purchases, day("2026-03-31"), () => {}) else panic("one")
   expect in_march.counted == 600 and in_march.earned == 0
   through = each(some(day("2026-04-01")), some(day("9999-12-31")), none)
-  expect standings_through([annual(1)], purchases, through)[0].earned == 22
+  expect standings_through([annual(1)], purchases, through, () => {})[0].earned == 22
 }
 
 test "no purchases earn nothing" {
   expect earned([annual(1)], []) == "1: 0.00"
   expect earned([], pumps_and_valves(1, 1)) == ""
+}
+
+data OutOfTime {}
+
+test "the work stops at a pause that fails" {
+  purchases = pumps_and_valves(600, 400)
+  expect rank([annual(1)], purchases, () => fail OutOfTime {}) fails OutOfTime {}
+  expect ranked([annual(1)], purchases)
+    .standings(purchases, () => fail OutOfTime {}) fails OutOfTime {}
 }

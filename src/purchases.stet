@@ -1,7 +1,6 @@
 // Reads what was bought from a supplier, in the form that earnings.stet works on.
 import error
 import json
-import serving
 import sql { Row }
 import time { Date }
 import server/db { Tx }
@@ -11,6 +10,7 @@ import ./earnings { Ranking, Standing }
 import ./fields { Code }
 import ./groups { Distinctions }
 import ./terms { Purchase }
+import ./turns { Pace }
 
 pub data Line { invoice_id: Int, line: Int, purchase: Purchase }
 pub Line is Row
@@ -60,9 +60,9 @@ fn as_keys(codes: Set<Code>) -> Text { json.encode(Map.of(codes.keys(), code => 
 // For a request that works out rebates.
 pub const time_limit = 60s
 
-// A transaction is idle while its rebates are worked out. Postgres ends one after three idle
-// seconds, so that a lost connection soon gives up its locks. That's ample for most suppliers, and
-// this only lifts it for the larger ones.
+// A transaction is idle while its rows are taken in, and while others have its core. Postgres ends
+// one after three idle seconds, so that a lost connection soon gives up its locks. That's ample for
+// most suppliers, and this only lifts it for the larger ones.
 fn allow_time(edit tx: Tx, supplier: Int) {
   milliseconds: Text = "{time_limit.ms()}"
   _ = tx.all<Text?>("""
@@ -79,7 +79,10 @@ pub fn ranking(edit tx: Tx, supplier: Int, through: Date?) -> Ranking {
       id == supplier and any totals(_, same_id, known) returned bought {
         same_id == supplier
           and identical(known, groups.distinctions(agreed, through))
-          and identical(result, earnings.rank(agreed, earnings.bought_by(bought, through)))
+          and last earnings.rank(ranked, judged, _) returned found
+          and identical(ranked, agreed)
+          and identical(judged, earnings.bought_by(bought, through))
+          and identical(result, found)
       }
     }
   }
@@ -87,7 +90,8 @@ pub fn ranking(edit tx: Tx, supplier: Int, through: Date?) -> Ranking {
   allow_time(edit tx, supplier)
   agreed = agreements.all_with(edit tx, supplier)
   bought = totals(edit tx, supplier, groups.distinctions(agreed, through))
-  serving.yielding(() => earnings.rank(agreed, earnings.bought_by(bought, through)))
+  var pace = Pace.new()
+  earnings.rank(agreed, earnings.bought_by(bought, through), () => pace.pause(edit tx))
 }
 
 // What each of the supplier's agreements has earned, in the order that they were entered.
@@ -102,7 +106,11 @@ pub fn standings(edit tx: Tx, supplier: Int, through: Date?) -> List<Standing> {
       id == supplier and any totals(_, same_id, known) returned bought {
         same_id == supplier
           and identical(known, groups.distinctions(agreed, through))
-          and identical(result, earnings.standings_through(agreed, bought, through))
+          and last earnings.standings_through(ranked, judged, cutoff, _) returned found
+          and identical(ranked, agreed)
+          and identical(judged, bought)
+          and cutoff == through
+          and identical(result, found)
       }
     }
   }
@@ -110,25 +118,6 @@ pub fn standings(edit tx: Tx, supplier: Int, through: Date?) -> List<Standing> {
   allow_time(edit tx, supplier)
   agreed = agreements.all_with(edit tx, supplier)
   bought = totals(edit tx, supplier, groups.distinctions(agreed, through))
-  earnings.standings_through(agreed, bought, through)
-}
-
-// The same for all that has been entered, worked out while this core serves other requests. Only a
-// route that reads is allowed to wait for that.
-pub fn standings_now(edit tx: Tx, supplier: Int) -> List<Standing> {
-  claim access.returns never called and access.LockedSupplier.returns never called
-  claim if succeeds {
-    any agreements.all_with(_, id) returned agreed {
-      id == supplier and any totals(_, same_id, known) returned bought {
-        same_id == supplier
-          and identical(known, groups.distinctions(agreed, none))
-          and identical(result, earnings.standings_through(agreed, bought, none))
-      }
-    }
-  }
-
-  allow_time(edit tx, supplier)
-  agreed = agreements.all_with(edit tx, supplier)
-  bought = totals(edit tx, supplier, groups.distinctions(agreed, none))
-  serving.yielding(() => earnings.standings_through(agreed, bought, none))
+  var pace = Pace.new()
+  earnings.standings_through(agreed, bought, through, () => pace.pause(edit tx))
 }
