@@ -103,4 +103,5 @@
 - Agreements that have ended count toward the 200, since a late return must still reach them.
 - A claim, a statement or a page of a report has a minute, so a report on very large suppliers needs
   a smaller `limit`. Each copy of the server works on eight statements, lists of lines or reports at
-  once. Any more wait, and get 503 if their turn doesn't come.
+  once, and on four claims. Any more wait, and get 503 if their turn doesn't come.
+- A write waits up to 30 seconds for its supplier's turn, as behind a claim, and then gets 503.

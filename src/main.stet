@@ -21,6 +21,7 @@ import ./reports
 import ./returns
 import ./statements
 import ./suppliers
+import ./turns
 import ./write_offs
 
 // The claims on `prepare_claims` therefore cover every claim that's saved.
@@ -83,7 +84,7 @@ fn main() {
     fail config.invalid("ADMIN_TOKEN", "it's under 16 bytes, so it could be guessed")
   }
 
-  http_config = http.Config { max_body: 1 << 20, staff_role: Int(Role.admin) }
+  http_config = http.Config { max_body: turns.max_body, staff_role: Int(Role.admin) }
 
   // Check the settings first, since a migration can't be undone.
   http_config.validate(host)
@@ -105,6 +106,7 @@ fn main() {
         request => access.sign_in(request, admin_token),
         http.json_errors,
         add_routes,
+        order: turns.BySupplier {},
       )
     }
   })

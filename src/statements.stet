@@ -6,7 +6,6 @@ import time { Date }
 import server/db { Page, Tx }
 import server/http { SignedIn }
 import server/owned
-import server/slots
 import server/verbs { Verbs }
 import ./claims { Claim }
 import ./earnings { Standing, Verdict }
@@ -16,6 +15,7 @@ import ./matching { Balance, Settlement }
 import ./money { Money }
 import ./purchases
 import ./tiers { NextTier, Tier }
+import ./turns
 
 pub fn add_routes(edit router: http.Router<Text>) {
   router.read("GET /suppliers/:supplier/agreements/:id/statement", show_statement)
@@ -25,8 +25,7 @@ pub fn add_routes(edit router: http.Router<Text>) {
 // A read that works out rebates may keep its connection for many seconds. So they get half of the
 // server's sixteen, and any more wait without one.
 pub fn in_turn<R: Owned>(work: fn(edit Tx) -> R fails error.Error) -> R {
-  slots.run_when_free("rebates", () => 8, 50s, () => db.snapshot(work))
-    else fail error.unavailable(code: "busy")
+  turns.when_free("rebates", 8, () => db.snapshot(work))
 }
 
 pub data Progress { counted: Money, tier: Tier?, next_tier: NextTier? }
