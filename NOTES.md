@@ -1,10 +1,7 @@
 # Notes
 
 ## Open questions for the owner
-- May a buyer claim under one agreement while passing over another that it excludes, and that has
-  money to give back? The ticket allows it, but if lines have moved from one to the other, we'd be
-  claiming for them under both. Rules 1 and 2 forbid that, so it's refused until both are chosen. A claim
-  doesn't keep its lines, so it's refused even if only a return caused what's to be given back.
+None.
 
 ## Rules that must always hold
 1. We claim exactly what we've earned so far, less everything we've already claimed, to the cent.
@@ -60,7 +57,8 @@
 - What a passed-over agreement has earned stays unclaimed and unpaid, and out of the ageing report. It's
   claimed when that agreement is next prepared, and its due date counts from then.
 - A chosen agreement can't get a positive claim while one that's passed over would get a negative one,
-  if the two exclude each other.
+  if the two exclude each other. A claim doesn't keep its lines, so that's so even if only a return
+  caused what's to be given back.
 - If more was claimed than is now earned, the next claim is negative, and gives it back.
 - The latest quarter can be prepared again, to claim what has changed. An earlier one can't, for any of
   the supplier's agreements, even one that was passed over.
@@ -95,6 +93,7 @@
 - The unpaid report leaves out settled agreements, and doesn't set one's overpayment against
   another's debt. A supplier's `written_off` there does include its settled agreements. The tiers report
   leaves out agreements that have ended.
+- A `next` from the list of suppliers also serves as any report's `after`.
 - Roles aren't ranks, and an account's role never changes. An admin manages accounts, and like
   every other role can read a supplier's records, but can't change them or see the reports.
 - Limits: 1 MiB for a request and 5,000 lines for a document. An invoice's line is under a trillion,

@@ -76,6 +76,10 @@ as `?after=`. A write that's sent again within a day with the same `Idempotency-
 first reply, except that a token is always new. A refusal is `{"error": …}`, with a `code` or a `field`
 where that helps.
 
+**If one supplier is too large for a page of a report,** a manager can get past it. Read `GET /suppliers`
+with a `limit` that ends a page at that supplier, and send that page's `next` as the report's `after`. The
+report then starts at the supplier after it.
+
 Account 1 signs in with `ADMIN_TOKEN` alone. To replace that, change the setting and restart.
 
 ### Claiming for some agreements
@@ -87,7 +91,11 @@ one is prepared for any agreement, no earlier one can be prepared for any.
 
 **An agreement that has money to give back can't be passed over while one that it excludes claims more,**
 since the same lines might then be claimed under both. It's enough for either to name the other. The reply
-is 409, with the code `give_back_needed`, and names the agreement to add to the list.
+is 409, with the code `give_back_needed`, and names the agreement to add to the list. That's so even if
+only a return caused what's to be given back.
+
+**After a return, a claim stays as outstanding as it was,** in the ageing report too, until its agreement
+is next prepared. A negative `unclaimed` on the statement is the warning.
 
 ### Credits and write-offs
 A credit's line that has a `claim_id` pays that claim first. The other lines pay the oldest claims, and

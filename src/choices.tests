@@ -130,3 +130,44 @@ test "a passed-over agreement keeps its credit, and is due from the day that it'
     expect statement(acme, volume).json_at("unclaimed") == "500.00"
   })
 }
+
+test "a give-back can't be passed over, even if only a return caused it" {
+  with_server(() => {
+    acme = Office.open()
+    valves = acme.agree(
+      agreement(tiers: `[{"threshold":0,"percent":2}]`, earns: `{"only":{"categories":["valves"]}}`)
+    )
+    pumps = acme.agree(
+      agreement(
+        tiers: `[{"threshold":0,"percent":5}]`,
+        earns: `{"only":{"categories":["pumps"]}}`,
+        excludes: [valves],
+      )
+    )
+    bought = acme.buy("a", "2026-02-01", [("valves", 10_000), ("pumps", 1000)])
+    expect amounts(acme.prepare_for("2026-Q1", [valves])) == [(valves, "200.00")]
+
+    _ = acme.send_back(bought, "r", "2026-04-10", [(1, 1)])
+    alone = acme.prepare_for("2026-Q2", [pumps])
+    expect alone.status() == 409 and alone.text_at("code") == "give_back_needed"
+    expect amounts(acme.prepare_for("2026-Q2", [valves, pumps]))
+      == [(valves, "-0.02"), (pumps, "50.00")]
+  })
+}
+
+test "after a return, a claim stays as outstanding as it was until its agreement is next prepared" {
+  with_server(() => {
+    Deals { acme, volume, pumps, second_invoice } = two_deals(Office.open())
+    _ = acme.prepare_for("2026-Q2", [volume])
+    _ = acme.send_back(second_invoice, "r", "2026-08-01", [(1, 5000)])
+    _ = acme.prepare_for("2026-Q3", [pumps])
+    expect figures(statement(acme, volume), "", ["claims.0.outstanding", "unclaimed"])
+      == "700.00 -100.00"
+    expect acme.manager.get("/reports/ageing").json_at("items.0.outstanding") == "850.00"
+
+    _ = acme.prepare_for("2026-Q3", [volume])
+    expect figures(statement(acme, volume), "", ["claims.0.outstanding", "unclaimed"])
+      == "600.00 0.00"
+    expect acme.manager.get("/reports/ageing").json_at("items.0.outstanding") == "750.00"
+  })
+}

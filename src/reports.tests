@@ -56,3 +56,15 @@ test "the tiers report has the distance to the next tier of each agreement that 
       == `{"threshold":1000.00,"percent":2.000,"distance":250.50}`
   })
 }
+
+test "a `next` from the list of suppliers starts a report after that supplier" {
+  report = each("unpaid", "ageing", "tiers")
+  with_server(() => {
+    acme = Office.open()
+    _ = acme.with_supplier("Bolt")
+    third = acme.with_supplier("Cogs")
+    next = acme.manager.get("/suppliers?limit=2").text_at("next")
+    rest = acme.manager.get("/reports/{report}?after={next}")
+    expect rest.int_at("items.size") == 1 and rest.int_at("items.0.supplier.id") == third.supplier
+  })
+}
