@@ -1,6 +1,7 @@
 // Reads what was bought from a supplier, in the form that earnings.stet works on.
 import error
 import json
+import serving
 import sql { Row }
 import time { Date }
 import server/db { Tx }
@@ -60,9 +61,9 @@ fn as_keys(codes: Set<Code>) -> Text { json.encode(Map.of(codes.keys(), code => 
 // For a request that works out rebates.
 pub const time_limit = 60s
 
-// A transaction is idle while its rows are taken in, and while others have its core. Postgres ends
-// one after three idle seconds, so that a lost connection soon gives up its locks. That's ample for
-// most suppliers, and this only lifts it for the larger ones.
+// A transaction may be idle while its rebates are worked out. Postgres ends one after three idle
+// seconds, so that a lost connection soon gives up its locks. That's ample for most suppliers, and
+// this only lifts it for the larger ones.
 fn allow_time(edit tx: Tx, supplier: Int) {
   milliseconds: Text = "{time_limit.ms()}"
   _ = tx.all<Text?>("""
@@ -90,8 +91,7 @@ pub fn ranking(edit tx: Tx, supplier: Int, through: Date?) -> Ranking {
   allow_time(edit tx, supplier)
   agreed = agreements.all_with(edit tx, supplier)
   bought = totals(edit tx, supplier, groups.distinctions(agreed, through))
-  var pace = Pace.new()
-  earnings.rank(agreed, earnings.bought_by(bought, through), () => pace.pause(edit tx))
+  serving.yielding(() => earnings.rank(agreed, earnings.bought_by(bought, through), () => {}))
 }
 
 // What each of the supplier's agreements has earned, in the order that they were entered.
@@ -120,4 +120,28 @@ pub fn standings(edit tx: Tx, supplier: Int, through: Date?) -> List<Standing> {
   bought = totals(edit tx, supplier, groups.distinctions(agreed, through))
   var pace = Pace.new()
   earnings.standings_through(agreed, bought, through, () => pace.pause(edit tx))
+}
+
+// The same for all that has been entered. A route that only reads may yield its core, which suits a
+// crowd of them better than pausing does.
+pub fn standings_now(edit tx: Tx, supplier: Int) -> List<Standing> {
+  claim access.returns never called and access.LockedSupplier.returns never called
+  claim if succeeds {
+    any agreements.all_with(_, id) returned agreed {
+      id == supplier and any totals(_, same_id, known) returned bought {
+        same_id == supplier
+          and identical(known, groups.distinctions(agreed, none))
+          and last earnings.standings_through(ranked, judged, cutoff, _) returned found
+          and identical(ranked, agreed)
+          and identical(judged, bought)
+          and cutoff is none
+          and identical(result, found)
+      }
+    }
+  }
+
+  allow_time(edit tx, supplier)
+  agreed = agreements.all_with(edit tx, supplier)
+  bought = totals(edit tx, supplier, groups.distinctions(agreed, none))
+  serving.yielding(() => earnings.standings_through(agreed, bought, none, () => {}))
 }

@@ -44,7 +44,7 @@ pub data Position { standing: Standing, ledger: Ledger }
 
 pub fn positions(edit tx: Tx, supplier: Int) -> List<Position> {
   by_agreement = ledgers.all_with(edit tx, supplier)
-  purchases.standings(edit tx, supplier, none).map(standing => Position {
+  purchases.standings_now(edit tx, supplier).map(standing => Position {
     ledger: by_agreement.get(standing.agreement.id) else Ledger {},
     standing,
   })
