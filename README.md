@@ -223,6 +223,8 @@ that's added there isn't covered.
 - Which lines `…/lines` lists, and that it shows their verdicts for the agreement and day asked for.
 - Which agreements the tiers report lists. That the ageing report is given the same claims as the
   statements, and lists each under its own ids and in order.
+- That a new supplier is about as quick as an old one, and that a claim doesn't hold up requests about
+  other suppliers.
 - Signing in, and that the reports are routes for managers and the accounts for admins.
 - That a code is spelled the same when it's read back.
 - That no new code has an odd character, which is tried on all of Unicode and in every field, and that
@@ -230,9 +232,10 @@ that's added there isn't covered.
 
 The tests compare the whole server with a plain model, over random years in which two suppliers'
 records are entered, corrected and deleted. They also send requests at the same time, inject faults,
-and send the largest documents through two copies of the built program.
+and send the largest documents through two copies of the built program. One script needs `psql`.
 
-The scripts in slow/ try long reads, and a clerk beside a crowd of them. After `stet build`, run each as
+The scripts in slow/ try long reads and claims with clerks beside them, and a new supplier in a large
+office. Some take several minutes. After `stet build`, run each as
 
 ```sh
 DATA=$(mktemp -d) PROGRAM=tmp/main PORT=8090 kit/bin/with-database slow/crowd.py
@@ -252,6 +255,20 @@ time depends on how many of them its agreements can tell apart. These were measu
 A write-off and the ageing report read no purchases, but do read all of a supplier's claims. With
 100,000 of those, each takes under a second.
 
-A claim fails if it computes for over 30 seconds. While it runs, it holds a core and its supplier's
-lock, and each write that waits for that lock holds a connection. If a claim loses its connection,
-the lock lasts three more seconds, or a minute if the supplier has over 5 agreements or 50,000 lines.
+A supplier that has just been entered needs no `analyze`. Until Postgres gets to that by itself, it reads
+the supplier's lines on one core, so a claim on 120,000 takes 0.06 seconds where it later takes 0.04.
+
+### While a claim is worked out
+It keeps its supplier's lock, but lets other requests have its core every 10 ms. These limits remain:
+- **A claim has a minute,** and then gets 503 and saves nothing. A supplier within the other limits can
+  be too large for that.
+- **Writes for its own supplier wait,** and get 503 after 30 seconds. Reads don't wait.
+- **Each copy of the server works on four claims at once.** Another waits up to 30 seconds, and then gets 503.
+- **Connections are shared.** The writes for one supplier take at most two of a copy's 14 for transactions,
+  and a statement or a report takes one. So four long claims that each have a write waiting, beside six
+  long reads, do hold up everyone. `SQL_POOL=20` leaves two to spare, and claims in other copies need more.
+- **A copy takes about 500 requests at once,** including writes that are waiting. Any more wait too,
+  whichever supplier they're for.
+
+If a claim loses its connection, the lock lasts three more seconds, or a minute if the supplier has over
+5 agreements or 50,000 lines.
