@@ -259,7 +259,8 @@ A supplier that has just been entered needs no `analyze`. Until Postgres gets to
 the supplier's lines on one core, so a claim on 120,000 takes 0.06 seconds where it later takes 0.04.
 
 ### While a claim is worked out
-It keeps its supplier's lock, but lets other requests have its core every 10 ms. These limits remain:
+It keeps its supplier's lock, but shares its core. On the largest suppliers that were tried, a clerk on
+the same core waited less than a second. These limits remain:
 - **A claim has a minute,** and then gets 503 and saves nothing. A supplier within the other limits can
   be too large for that.
 - **Writes for its own supplier wait,** and get 503 after 30 seconds. Reads don't wait.
