@@ -28,7 +28,8 @@ None.
     would if it had never been passed over.
 15. A supplier that has just been entered is no slower to claim on or report on than an old one of the
     same size, with nobody tending the database.
-16. Working out one supplier's claim never makes a request about another fail.
+16. Within README.md's limits on a busy server, such as four claims at once, working out one supplier's
+    claim never makes a request about another fail.
 
 ## Other rules
 - There's one currency. A line's amount is what counts, so clerks enter it net of discounts and tax.
@@ -103,4 +104,6 @@ None.
 - A claim, a statement or a page of a report has a minute, so a report on very large suppliers needs
   a smaller `limit`. Each copy of the server works on eight statements, lists of lines or reports at
   once, and on four claims. Any more wait, and get 503 if their turn doesn't come.
-- A write waits up to 30 seconds for its supplier's turn, as behind a claim, and then gets 503.
+- A write waits up to 30 seconds for its turn in the server, and may then wait for its supplier's lock.
+  An invoice, a return or a credit has 30 seconds in all. A claim, an agreement or a write-off has a
+  minute from when its turn comes. Either gets 503 when its time is up.

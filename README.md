@@ -263,7 +263,9 @@ It keeps its supplier's lock, but shares its core. On the largest suppliers that
 the same core waited less than a second. These limits remain:
 - **A claim has a minute,** and then gets 503 and saves nothing. A supplier within the other limits can
   be too large for that.
-- **Writes for its own supplier wait,** and get 503 after 30 seconds. Reads don't wait.
+- **Writes for its own supplier wait.** An invoice, a return or a credit gets 503 after 30 seconds. A
+  claim, an agreement or a write-off waits up to 30 seconds for its turn in the server, and then has a
+  minute, which includes waiting for the lock. Reads don't wait.
 - **Each copy of the server works on four claims at once.** Another waits up to 30 seconds, and then gets 503.
 - **Connections are shared.** The writes for one supplier take at most two of a copy's 14 for transactions,
   and a statement or a report takes one. So four long claims that each have a write waiting, beside six
