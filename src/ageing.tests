@@ -2,7 +2,7 @@ import keys
 import sql
 import server/scenarios { Reply, move_clock }
 import server/test_db
-import ./office { Office, admin, figures, payable_in, with_server }
+import ./office { Office, admin, figures, flat, with_server }
 import ./database
 import ./main
 
@@ -19,12 +19,12 @@ fn columns(reply: Reply) -> Text {
 test "a claim moves through the columns from the day after it's due" {
   with_server(() => {
     acme = Office.open()
-    path = acme.path("/agreements/{acme.agree(payable_in("0"))}")
+    path = acme.path("/agreements/{acme.agree(flat(2, payment_days: "0"))}")
     _ = acme.buy("a", "2026-02-10", [("pumps", 10_000)])
     _ = acme.buy("b", "2026-05-10", [("pumps", 20_000)])
     for (quarter, next_days) in [("2026-Q1", "45"), ("2026-Q2", "10")] {
       _ = acme.prepare(quarter)
-      expect acme.buyer.put(path, payable_in(next_days)).status() == 204
+      expect acme.buyer.put(path, flat(2, payment_days: next_days)).status() == 204
     }
 
     for (days, expected, overdue) in [
@@ -68,7 +68,7 @@ test "the report lists only what's claimed and outstanding, whatever day it coun
 test "claims are listed by due day and then by id, whichever agreement they're under" {
   with_server(() => {
     acme = Office.open()
-    for days in ["30", "5", "30"] { _ = acme.agree(payable_in(days)) }
+    for days in ["30", "5", "30"] { _ = acme.agree(flat(2, payment_days: days)) }
     for (quarter, day) in [("2026-Q1", "2026-02-10"), ("2026-Q2", "2026-05-10")] {
       _ = acme.buy(quarter, day, [("pumps", 1000)])
       _ = acme.prepare(quarter)
@@ -111,7 +111,8 @@ test "an older database's claims are due in 30 days, and can be aged and written
       `,
   ]
 
-  test_db.run(main.main, database.Migrations.steps[..19], inserts: inserts, () => {
+  older = database.Migrations.steps[..office.before_add_claim_payment_days]
+  test_db.run(main.main, older, inserts: inserts, () => {
     acme = Office { ..Office.open(), supplier: 1 }
     expect acme.get("/agreements/1").int_at("terms.payment_days") == 30
     names: List<Str> = ["due_on", "withdrawn", "credited", "written_off", "outstanding"]

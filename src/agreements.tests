@@ -1,7 +1,7 @@
 import keys
 import tasks
 import server/scenarios
-import ./office { Office, agreement, payable_in, with_server }
+import ./office { Office, agreement, flat, with_server }
 
 with scenarios, Keys, keys.KeyChecks = office.fake_keys()
 
@@ -49,8 +49,8 @@ test "payment days are a whole number from 0 to 365, and 30 if they're left out"
     acme = Office.open()
     path = "/agreements/{acme.agree(agreement())}"
     for days in ["-1", "366", "1.5"] {
-      added = acme.buyer.post(acme.path("/agreements"), payable_in(days))
-      for reply in [added, acme.buyer.put(acme.path(path), payable_in(days))] {
+      added = acme.buyer.post(acme.path("/agreements"), flat(2, payment_days: days))
+      for reply in [added, acme.buyer.put(acme.path(path), flat(2, payment_days: days))] {
         expect reply.status() == 400 and reply.text_at("field") == "payment_days"
       }
     }

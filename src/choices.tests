@@ -2,19 +2,15 @@
 import keys
 import tasks
 import server/scenarios { Reply, move_clock }
-import ./office { Office, agreement, amounts, choice, figures, flat_rate, with_server }
+import ./office { Office, amounts, choice, figures, flat, only, with_server }
 
 with scenarios, Keys, keys.KeyChecks = office.fake_keys()
-
-fn on_pumps() -> Text {
-  agreement(tiers: `[{"threshold":0,"percent":1}]`, earns: `{"only":{"categories":["pumps"]}}`)
-}
 
 // The volume deal earns 200.00 in Q1 and 500.00 in Q2, and the pump deal 100.00 and 50.00.
 data Deals { acme: Office, volume: Int, pumps: Int, second_invoice: Int }
 
 fn two_deals(take acme: Office) -> Deals {
-  (volume, pumps) = (acme.agree(flat_rate()), acme.agree(on_pumps()))
+  (volume, pumps) = (acme.agree(flat(2)), acme.agree(flat(1, earns: only("pumps"))))
   _ = acme.buy("a", "2026-02-10", [("pumps", 10_000)])
   second_invoice = acme.buy("b", "2026-05-10", [("valves", 20_000), ("pumps", 5000)])
   Deals { acme, volume, pumps, second_invoice }
@@ -68,7 +64,7 @@ test "once a quarter is prepared for one agreement, an earlier one can't be for 
 test "a refused list saves nothing, and doesn't prepare its quarter" {
   with_server(() => {
     Deals { acme, volume, pumps, .. } = two_deals(Office.open())
-    foreign = acme.with_supplier("Bolt").agree(flat_rate())
+    foreign = acme.with_supplier("Bolt").agree(flat(2))
     for (body, field) in [
       (choice("2026-Q2", []), "agreement_ids"),
       (choice("2026-Q2", []).replace("[]", "null"), "agreement_ids"),
@@ -122,7 +118,7 @@ test "a passed-over agreement keeps its credit, and is due from the day that it'
     expect statement(acme, pumps).json_at("unmatched_credit") == "60.00"
 
     move_clock(10 * 24h)  // to the 11th of March
-    slower = "{on_pumps().trim_suffix("}")},\"payment_days\":45}"
+    slower = flat(1, earns: only("pumps"), payment_days: "45")
     expect acme.buyer.put(acme.path("/agreements/{pumps}"), slower).status() == 204
     expect amounts(acme.prepare_for("2026-Q2", [pumps])) == [(pumps, "150.00")]
     expect figures(statement(acme, pumps), "claims.0.", ["credited", "outstanding", "due_on"])
@@ -134,16 +130,8 @@ test "a passed-over agreement keeps its credit, and is due from the day that it'
 test "a give-back can't be passed over, even if only a return caused it" {
   with_server(() => {
     acme = Office.open()
-    valves = acme.agree(
-      agreement(tiers: `[{"threshold":0,"percent":2}]`, earns: `{"only":{"categories":["valves"]}}`)
-    )
-    pumps = acme.agree(
-      agreement(
-        tiers: `[{"threshold":0,"percent":5}]`,
-        earns: `{"only":{"categories":["pumps"]}}`,
-        excludes: [valves],
-      )
-    )
+    valves = acme.agree(flat(2, earns: only("valves")))
+    pumps = acme.agree(flat(5, [valves], earns: only("pumps")))
     bought = acme.buy("a", "2026-02-01", [("valves", 10_000), ("pumps", 1000)])
     expect amounts(acme.prepare_for("2026-Q1", [valves])) == [(valves, "200.00")]
 

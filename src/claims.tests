@@ -2,7 +2,7 @@ import keys
 import tasks
 import server/scenarios { move_clock }
 import server/test_db
-import ./office { Office, agreement, database_refuses, flat_rate, invoice, payable_in, with_server }
+import ./office { Office, agreement, database_refuses, flat, invoice, with_server }
 
 with scenarios, Keys, keys.KeyChecks = office.fake_keys()
 
@@ -47,8 +47,7 @@ test "lines that move to another agreement are given back as they're claimed aga
     annual = acme.agree(agreement())
     _ = acme.buy("a", "2026-01-05", [("pumps", 1000)])
     _ = acme.prepare("2026-Q1")
-    better = `[{"threshold":1000,"percent":5}]`
-    _ = acme.agree(agreement(tiers: better, priority: 1, excludes: [annual]))
+    _ = acme.agree(agreement(percent: 5, priority: 1, excludes: [annual]))
     second = acme.prepare("2026-Q2")
     expect [0, 1].map(at => second.json_at("claims.{at}.amount")) == ["-20.00", "50.00"]
   })
@@ -113,12 +112,12 @@ test "the database itself refuses a claim that doesn't add up, or a change to on
 test "a claim is due after the days that its agreement had when it was prepared" {
   with_server(() => {
     acme = Office.open()
-    path = "/agreements/{acme.agree(payable_in("0"))}"
+    path = "/agreements/{acme.agree(flat(2, payment_days: "0"))}"
     for (quarter, bought_on, due_on, next_terms) in [
-      ("2026-Q1", "2026-02-10", "2027-03-01", payable_in("45")),
-      ("2026-Q2", "2026-05-10", "2027-04-15", payable_in("365")),
-      ("2026-Q3", "2026-08-10", "2028-02-29", flat_rate()),
-      ("2026-Q4", "2026-11-10", "2027-03-31", payable_in("10")),
+      ("2026-Q1", "2026-02-10", "2027-03-01", flat(2, payment_days: "45")),
+      ("2026-Q2", "2026-05-10", "2027-04-15", flat(2, payment_days: "365")),
+      ("2026-Q3", "2026-08-10", "2028-02-29", flat(2)),
+      ("2026-Q4", "2026-11-10", "2027-03-31", flat(2, payment_days: "10")),
     ] {
       _ = acme.buy(quarter, bought_on, [("pumps", 1000)])
       expect acme.prepare(quarter).text_at("claims.0.due_on") == due_on
@@ -134,7 +133,7 @@ test "a claim is due after the days that its agreement had when it was prepared"
 test "a claim's days are counted from the day in UTC, whatever the database's time zone" {
   with_server(() => {
     acme = Office.open()
-    _ = acme.agree(payable_in("1"))
+    _ = acme.agree(flat(2, payment_days: "1"))
     _ = acme.buy("a", "2026-02-10", [("pumps", 1000)])
     move_clock(14h)  // to 23:00, when it's already tomorrow in Tokyo
     expect acme.prepare("2026-Q1").text_at("claims.0.due_on") == "2027-03-02"

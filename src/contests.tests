@@ -3,20 +3,12 @@ import json
 import keys
 import server/scenarios
 import ./money { Money }
-import ./office { Office, agreement, amounts, with_server }
+import ./office { Office, agreement, amounts, flat, only, with_server }
 
 with scenarios, Keys, keys.KeyChecks = office.fake_keys()
 
-fn one_tier(threshold: Int, percent: Int) -> Text {
-  "[{json.object().put("threshold", threshold).put("percent", percent).finish()}]"
-}
-
-fn flat(percent: Int, excludes: [Int] = [], priority: Int = 0) -> Text {
-  agreement(tiers: one_tier(0, percent), priority: priority, excludes: excludes)
-}
-
 fn on_excess(percent: Int, over: Int, excludes: [Int] = []) -> Text {
-  agreement(basis: "excess", tiers: one_tier(over, percent), excludes: excludes)
+  agreement(basis: "excess", threshold: over, percent: percent, excludes: excludes)
 }
 
 // Enters 5% on the excess over 100,000, and then a flat 2% that excludes it.
@@ -157,7 +149,7 @@ test "a line that has moved can't be claimed again unless it's given back" {
 test "lines that fall from a lost tier can be given back first, and claimed later" {
   with_server(() => {
     acme = Office.open()
-    better = acme.agree(agreement(tiers: one_tier(1000, 5)))
+    better = acme.agree(agreement(percent: 5))
     worse = acme.agree(flat(2, [better]))
     bought = acme.buy("a", "2026-02-10", [("pumps", 1000)])
     _ = acme.prepare("2026-Q1")
@@ -172,8 +164,7 @@ test "money to give back only holds up a positive claim under an agreement that 
   with_server(() => {
     acme = Office.open()
     annual = acme.agree(flat(2))
-    on_pumps = `{"only":{"categories":["pumps"]}}`
-    rival = acme.agree(agreement(tiers: one_tier(0, 5), earns: on_pumps, excludes: [annual]))
+    rival = acme.agree(flat(5, [annual], earns: only("pumps")))
     bought = acme.buy("a", "2026-02-10", [("pumps", 1000), ("valves", 1000)])
     _ = acme.prepare("2026-Q1")
     _ = acme.send_back(bought, "r", "2026-05-01", [(1, 100), (2, 500)])

@@ -144,7 +144,7 @@ fn every_write_with_codes(acme: Office) -> List<Write> {
       caller: acme.clerk,
       method: "POST",
       path: acme.path("/credits"),
-      body: office.credit("<number>", [(agreed, 1)]),
+      body: office.credit("<number>", [(agreed, none, 1)]),
     },
   ]
 }

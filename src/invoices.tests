@@ -111,7 +111,7 @@ test "the database itself keeps what a supplier has invoiced equal to its invoic
 }
 
 test "invoices that were entered before the database kept a tally are in it" {
-  first_release = database.Migrations.steps[..14]
+  first_release = database.Migrations.steps[..office.before_invoice_adds_up]
   inserts: [Sql; 1] = [
     """
       insert into supplier (code, name, invoiced) values ('OLD', 'Old', 7), ('IDLE', 'Idle', 0);

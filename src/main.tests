@@ -41,7 +41,8 @@ test "no stored token signs in as the first admin, even one that an older build 
       """,
   ]
 
-  test_db.run(main, database.Migrations.steps[..14], inserts: inserts, () => {
+  older = database.Migrations.steps[..office.before_invoice_adds_up]
+  test_db.run(main, older, inserts: inserts, () => {
     for (token, status) in [("admin", 401), ("second", 200)] {
       caller = as_user(token).with_header("authorization", "Bearer {token}")
       expect caller.get("/accounts").status() == status
@@ -98,7 +99,7 @@ fn set_up_office(name: Str) -> Customer {
   claimed = acme.prepare("2026-Q1").int_at("claims.0.id")
   _ = acme.send_back(bought, "r", "2026-04-01", [(1, 100)])
   _ = acme.receive("c", [(id, 10)])
-  _ = acme.enter("/credits", office.named_credit("d", [(id, claimed, 5)]))
+  _ = acme.enter("/credits", office.credit("d", [(id, claimed, 5)]))
   _ = acme.write_off(claimed, 1)
 
   Customer {

@@ -17,6 +17,10 @@ pub fn fake_keys() -> FakeKeys {
   FakeKeys.with_keys([("DATABASE_URL", "".bytes), ("ADMIN_TOKEN", admin_token.bytes)])
 }
 
+// For a scene that begins on an older database, these count the migrations before the one named.
+pub const before_invoice_adds_up = 14
+pub const before_add_claim_payment_days = 19
+
 pub fn with_server(scene: fn()) { test_db.run(main.main, database.Migrations.steps, scene) }
 
 fn with_token(name: Str, token: Str) -> TestClient {
@@ -63,34 +67,58 @@ pub fn Office.path(self, rest: Str) -> Text { "/suppliers/{@supplier}{rest}" }
 
 pub fn Office.get(self, rest: Str) -> Reply { @manager.get(@path(rest)) }
 
-// Unless it's told otherwise, 2% on everything in the year, once that reaches 1,000.
+// Unless it's told otherwise, 2% on everything in the year, once that reaches 1,000. `tiers`, the
+// scopes and `payment_days` are JSON, so that a test can send what's malformed.
 pub fn agreement(
   year: Int = 2026,
   basis: Str = "everything",
-  tiers: Str = `[{"threshold":1000,"percent":2}]`,
+  threshold: Int = 1000,
+  percent: Int = 2,
+  tiers: Str? = none,  // in place of the one tier that `threshold` and `percent` make
   counts: Str = `{}`,
   earns: Str = `{}`,
   priority: Int = 0,
   excludes: [Int] = [],
+  payment_days: Str? = none,
 ) -> Text {
-  json.object()
+  one_tier = "[{json.object().put("threshold", threshold).put("percent", percent).finish()}]"
+  terms = json.object()
     .put("name", "Deal for {year}")
     .put("starts_on", "{year}-01-01")
     .put("ends_on", "{year}-12-31")
     .put("basis", basis)
-    .raw("tiers", tiers)
+    .raw("tiers", tiers else one_tier)
     .raw("counts", counts)
     .raw("earns", earns)
     .put("priority", priority)
     .put("excludes", excludes)
-    .finish()
+
+  days = payment_days else return terms.finish()
+  terms.raw("payment_days", days).finish()
 }
 
-// 2% on everything in 2026, from the first cent.
-pub fn flat_rate() -> Text { agreement(tiers: `[{"threshold":0,"percent":2}]`) }
+// An agreement that pays from the first cent.
+pub fn flat(
+  percent: Int,
+  excludes: [Int] = [],
+  priority: Int = 0,
+  earns: Str = `{}`,
+  payment_days: Str? = none,
+) -> Text {
+  agreement(
+    threshold: 0,
+    percent: percent,
+    earns: earns,
+    priority: priority,
+    excludes: excludes,
+    payment_days: payment_days,
+  )
+}
 
-// `days` is the member's JSON.
-pub fn payable_in(days: Str) -> Text { "{flat_rate().trim_suffix("}")},\"payment_days\":{days}}" }
+// A scope of one category.
+pub fn only(category: Str) -> Text {
+  `{"only":{"categories":[*]}}`.replace("*", json.quote(category))
+}
 
 pub fn Office.agree(self, terms: Str) -> Int { added_id(@buyer.post(@path("/agreements"), terms)) }
 
@@ -146,23 +174,18 @@ pub fn amounts(prepared: Reply) -> List<(Int, Text)> {
   })
 }
 
-// Each line is an agreement's id, and an amount.
-pub fn credit(number: Str, lines: [(Int, Money)]) -> Text {
-  items = lines.map(
-    ((id, amount)) => json.object().put("agreement_id", id).put("amount", amount).finish()
-  )
-  document(number, "2027-02-01", items)
-}
-
-pub fn Office.receive(self, number: Str, lines: [(Int, Money)]) -> Int {
-  added_id(@enter("/credits", credit(number, lines)))
-}
-
 // Each line is an agreement's id, the id of the claim that it names if any, and an amount.
-pub fn named_credit(number: Str, lines: [(Int, Int?, Money)]) -> Text {
+pub fn credit(number: Str, lines: [(Int, Int?, Money)]) -> Text {
   document(number, "2027-02-01", lines.map(((id, named, amount)) => {
-    json.object().put("agreement_id", id).put("claim_id", named).put("amount", amount).finish()
+    line = json.object().put("agreement_id", id).put("amount", amount)
+    claim_id = named else return line.finish()
+    line.put("claim_id", claim_id).finish()
   }))
+}
+
+// Enters a credit that names no claim.
+pub fn Office.receive(self, number: Str, lines: [(Int, Money)]) -> Int {
+  added_id(@enter("/credits", credit(number, lines.map(((id, amount)) => (id, none, amount)))))
 }
 
 // A supplier with a flat 2%, on which we've claimed 200.00 for Q1 and then 400.00 for Q2. Its
@@ -170,7 +193,7 @@ pub fn named_credit(number: Str, lines: [(Int, Int?, Money)]) -> Text {
 pub data Claimed { acme: Office, agreed: Int, q1: Int, q2: Int, second_invoice: Int }
 
 pub fn Office.claim_twice(self) -> Claimed {
-  agreed = @agree(flat_rate())
+  agreed = @agree(flat(2))
   _ = @buy("a", "2026-02-10", [("pumps", 10_000)])
   second_invoice = @buy("b", "2026-05-10", [("pumps", 20_000)])
   q1 = @prepare("2026-Q1").int_at("claims.0.id")
@@ -179,7 +202,7 @@ pub fn Office.claim_twice(self) -> Claimed {
 }
 
 pub fn Claimed.credit(self, number: Str, amount: Money, names: Int? = none) -> Reply {
-  @acme.enter("/credits", named_credit(number, [(@agreed, names, amount)]))
+  @acme.enter("/credits", credit(number, [(@agreed, names, amount)]))
 }
 
 pub fn Claimed.receive(self, number: Str, amount: Money, names: Int? = none) -> Int {
@@ -205,18 +228,11 @@ pub fn Office.delete_write_off(self, id: Int) -> Int {
 pub fn Claimed.statement(self) -> Reply { @acme.get("/agreements/{@agreed}/statement") }
 
 // What Q1 and then Q2 have withdrawn, credited, written off and outstanding, as in
-// "(0, 50, 0, 150) (0, 400, 0, 0)".
+// "(0 50 0 150) (0 400 0 0)".
 pub fn Claimed.parts(self) -> Text {
   shown = @statement()
-  [0, 1]
-    .map(at => {
-      figures = ["withdrawn", "credited", "written_off", "outstanding"].map(
-        name => shown.json_at("claims.{at}.{name}").replace(".00", "")
-      )
-
-      "({figures.join(", ")})"
-    })
-    .join(" ")
+  names: List<Str> = ["withdrawn", "credited", "written_off", "outstanding"]
+  [0, 1].map(at => "({figures(shown, "claims.{at}.", names)})").join(" ").replace(".00", "")
 }
 
 // Sends a write straight to the database, as a faulty route or another program might.

@@ -1,6 +1,6 @@
 import keys
 import server/scenarios
-import ./office { Office, agreement, with_server }
+import ./office { Office, agreement, only, with_server }
 
 with scenarios, Keys, keys.KeyChecks = office.fake_keys()
 
@@ -46,7 +46,7 @@ test "the tiers report has the distance to the next tier of each agreement that 
     acme = Office.open()
     _ = acme.agree(agreement(2027).replace("2027-12-31", "2027-02-28"))
     _ = acme.agree(agreement(2027).replace("2027-12-31", "2027-03-01"))
-    _ = acme.agree(agreement(2027, counts: `{"only":{"categories":["pumps"]}}`))
+    _ = acme.agree(agreement(2027, counts: only("pumps")))
     _ = acme.buy("a", "2027-01-10", [("pumps", 749.50), ("valves", 300)])
 
     report = acme.manager.get("/reports/tiers")

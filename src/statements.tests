@@ -1,6 +1,6 @@
 import keys
 import server/scenarios
-import ./office { Office, agreement, with_server }
+import ./office { Office, agreement, flat, with_server }
 
 with scenarios, Keys, keys.KeyChecks = office.fake_keys()
 
@@ -50,7 +50,7 @@ test "a return reduces the year of its purchase, even if that loses a tier" {
 test "a line says which agreement took it, and its verdict can be asked for as of a day" {
   with_server(() => {
     acme = Office.open()
-    annual = acme.agree(agreement(tiers: `[{"threshold":0,"percent":1}]`))
+    annual = acme.agree(flat(1))
     better = acme.agree(agreement(priority: 1, excludes: [annual]))
     _ = acme.buy("a", "2026-03-31", [("pumps", 600)])
     _ = acme.buy("b", "2026-04-01", [("pumps", 600)])

@@ -48,18 +48,32 @@ fn while_locked(
   statuses
 }
 
-// Even a write that's refused waits for the lock. Kind 7 spells the supplier's id in many ways.
-fn write(acme: Office, kind: Int, at: Int) -> Reply {
-  match kind {
-    0 => acme.enter("/invoices", invoice("{at}", "2026-02-01", [("pumps", 1)]))
-    1 => acme.enter("/invoices/1/returns", goods_return("{at}", "2026-03-01", [(1, 1)]))
-    2 => acme.enter("/credits", credit("{at}", [(1, 1)]))
-    3 => acme.write_off(1, 0.01)
-    4 => acme.buyer.post(acme.path("/agreements"), agreement())
-    5 => acme.buyer.put(acme.path("/agreements/1"), agreement())
-    6 => acme.prepare("2026-Q4")
-    7 => acme.clerk.delete("/suppliers/{acme.supplier.zero_pad(at + 1)}/credits/99")
-    else => acme.buyer.delete(acme.path("/agreements/99"))
+// Each kind of write, and the status that it gets. Even one that's refused waits for the lock.
+table Write                | status: Int {
+  add_invoice              | 201
+  add_return               | 201
+  add_credit               | 201
+  add_write_off            | 201
+  add_agreement            | 201
+  replace_terms            | 204
+  prepare_claims           | 200
+  delete_missing_credit    | 404
+  delete_missing_agreement | 404
+}
+
+fn Write.send(self, acme: Office, at: Int) -> Reply {
+  match self {
+    :add_invoice => acme.enter("/invoices", invoice("{at}", "2026-02-01", [("pumps", 1)]))
+    :add_return => acme.enter("/invoices/1/returns", goods_return("{at}", "2026-03-01", [(1, 1)]))
+    :add_credit => acme.enter("/credits", credit("{at}", [(1, none, 1)]))
+    :add_write_off => acme.write_off(1, 0.01)
+    :add_agreement => acme.buyer.post(acme.path("/agreements"), agreement())
+    :replace_terms => acme.buyer.put(acme.path("/agreements/1"), agreement())
+    :prepare_claims => acme.prepare("2026-Q4")
+    // Each of these spells the supplier's id in another way.
+    :delete_missing_credit =>
+      acme.clerk.delete("/suppliers/{acme.supplier.zero_pad(at + 1)}/credits/99")
+    :delete_missing_agreement => acme.buyer.delete(acme.path("/agreements/99"))
   }
 }
 
@@ -70,22 +84,21 @@ fn work_on(bolt: Office) {
 }
 
 test "however many writes wait for one supplier, they hold up no request about another" {
-  (kind, status) =
-    each((0, 201), (1, 201), (2, 201), (3, 201), (4, 201), (5, 204), (6, 200), (7, 404), (8, 404))
+  write = each(Write.all)
   with_server(() => {
     acme = Office.open()
     _ = acme.claim_twice()
     bolt = acme.with_supplier("Bolt")
     statuses = while_locked(
       [acme.supplier],
-      at => write(acme, kind, at),
+      at => write.send(acme, at),
       () => {
         work_on(bolt)
         expect bolt.prepare("2026-Q1").json_at("total") == "20.00"
       },
     )
 
-    expect statuses == List.filled(crowd, status)
+    expect statuses == List.filled(crowd, write.status)
   })
 }
 

@@ -70,7 +70,7 @@ test "only a manager writes off, and only what's outstanding" {
       expect caller.delete(acme.path("/write-offs/{id}")).status() == 403
     }
 
-    expect deal.parts() == "(0, 150, 50, 0) (0, 0, 0, 400)"
+    expect deal.parts() == "(0 150 50 0) (0 0 0 400)"
     expect deal.acme.write_off(deal.q1, 0.01).status() == 409
   })
 }
@@ -81,16 +81,16 @@ test "a late payment lowers what's written off, and deleting it brings that back
     _ = deal.receive("a", 150, names: deal.q1)
     expect deal.acme.write_off(deal.q1, 50).status() == 201
     late = deal.receive("b", 430)
-    expect deal.parts() == "(0, 180, 20, 0) (0, 400, 0, 0)"
+    expect deal.parts() == "(0 180 20 0) (0 400 0 0)"
 
     later = deal.receive("c", 40)
-    expect deal.parts() == "(0, 200, 0, 0) (0, 400, 0, 0)"
+    expect deal.parts() == "(0 200 0 0) (0 400 0 0)"
     expect deal.statement().json_at("unmatched_credit") == "20.00"
     expect deal.statement().json_at("overpaid") == "20.00"
     expect deal.acme.get("/write-offs").json_at("items.0.amount") == "50.00"
 
     expect deal.delete_credit(later) == 204 and deal.delete_credit(late) == 204
-    expect deal.parts() == "(0, 150, 50, 0) (0, 0, 0, 400)"
+    expect deal.parts() == "(0 150 50 0) (0 0 0 400)"
   })
 }
 
@@ -99,12 +99,12 @@ test "managers who write off at once can't give up more than is outstanding" {
     deal = Office.open().claim_twice()
     expect tasks.map_index(2, _ => deal.acme.write_off(deal.q1, 150).status()).sorted()
       == [201, 409]
-    expect deal.parts() == "(0, 0, 150, 50) (0, 0, 0, 400)"
+    expect deal.parts() == "(0 0 150 50) (0 0 0 400)"
 
     // These two would fit the claim, so only the supplier's lock keeps them apart.
     _ = deal.receive("c", 300, names: deal.q2)
     expect tasks.map_index(2, _ => deal.acme.write_off(deal.q2, 60).status()).sorted() == [201, 409]
-    expect deal.parts() == "(0, 0, 150, 50) (0, 300, 60, 40)"
+    expect deal.parts() == "(0 0 150 50) (0 300 60 40)"
   })
 }
 
@@ -134,7 +134,7 @@ test "a write-off settles a short payment, and isn't claimed again" {
     }
 
     _ = deal.receive("b", 400)
-    expect deal.parts() == "(0, 150, 50, 0) (0, 400, 0, 0)"
+    expect deal.parts() == "(0 150 50 0) (0 400 0 0)"
     settled = acme.manager.get("/reports/unpaid")
     expect figures(settled, "items.0.", ["written_off", "unpaid", "agreements"]) == "50.00 0.00 []"
     expect acme.prepare("2026-Q3").json_at("claims") == "[]"
@@ -156,14 +156,14 @@ test "negative claims move payments on to later claims, and on to what was writt
 
     third = acme.prepare("2026-Q3")
     expect third.json_at("total") == "-100.00"
-    expect deal.parts() == "(100, 100, 0, 0) (0, 100, 100, 200)"
+    expect deal.parts() == "(100 100 0 0) (0 100 100 200)"
     negative = third.int_at("claims.0.id")
     expect deal.credit("b", 1, names: negative).status() == 400
     expect acme.write_off(negative, 1).status() == 409
 
     _ = acme.send_back(deal.second_invoice, "s", "2026-08-01", [(1, 15_000)])
     expect acme.prepare("2026-Q3").json_at("total") == "-300.00"
-    expect deal.parts() == "(200, 0, 0, 0) (200, 200, 0, 0)"
+    expect deal.parts() == "(200 0 0 0) (200 200 0 0)"
     expect acme.manager.get("/reports/unpaid").json_at("items.0.agreements") == "[]"
   })
 }
@@ -177,7 +177,7 @@ test "a write-off doesn't follow money that's given back and earned again" {
     // These are Q2's goods, but it's Q1's claim that's canceled.
     _ = acme.send_back(deal.second_invoice, "r", "2026-08-01", [(1, 10_000)])
     expect acme.prepare("2026-Q3").json_at("total") == "-200.00"
-    expect deal.parts() == "(200, 0, 0, 0) (0, 0, 0, 400)"
+    expect deal.parts() == "(200 0 0 0) (0 0 0 400)"
 
     _ = acme.buy("c", "2026-11-10", [("pumps", 10_000)])
     expect acme.prepare("2026-Q4").json_at("total") == "200.00"
