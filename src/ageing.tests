@@ -2,7 +2,7 @@ import keys
 import sql
 import server/scenarios { Reply, move_clock }
 import server/test_db
-import ./office { Office, admin, figures, flat, with_server }
+import ./office { Deals, Office, admin, figures, flat, with_server }
 import ./database
 import ./main
 
@@ -126,5 +126,22 @@ test "an older database's claims are due in 30 days, and can be aged and written
     cleared = report(acme, "2026-06-05")
     expect cleared.text_at("items.0.supplier.code") == "OLD"
     expect cleared.json_at("items.0.claims") == "[]" and columns(cleared) == "0 0 0 0 0 0"
+  })
+}
+
+test "after a return, a claim stays as outstanding as it was until its agreement is next prepared" {
+  with_server(() => {
+    Deals { acme, volume, pumps, second_invoice } = Office.open().two_deals()
+    _ = acme.prepare_for("2026-Q2", [volume])
+    _ = acme.send_back(second_invoice, "r", "2026-08-01", [(1, 5000)])
+    _ = acme.prepare_for("2026-Q3", [pumps])
+    expect figures(acme.statement(volume), "", ["claims.0.outstanding", "unclaimed"])
+      == "700.00 -100.00"
+    expect acme.manager.get("/reports/ageing").json_at("items.0.outstanding") == "850.00"
+
+    _ = acme.prepare_for("2026-Q3", [volume])
+    expect figures(acme.statement(volume), "", ["claims.0.outstanding", "unclaimed"])
+      == "600.00 0.00"
+    expect acme.manager.get("/reports/ageing").json_at("items.0.outstanding") == "750.00"
   })
 }

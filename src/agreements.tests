@@ -127,7 +127,7 @@ test "an agreement names the same goods once it's saved, and doesn't stop the re
     entered = acme.buyer.post(acme.with_supplier("bolt").path("/agreements"), twice)
 
     expect acme.manager.get("/reports/{each("unpaid", "tiers")}").status() == 200
-    expect acme.get("/agreements/{id}/statement").json_at("earned") == "20.00"
+    expect acme.statement(id).json_at("earned") == "20.00"
     expect entered.text_at("field") == "earns.except.categories[1]"
   })
 }

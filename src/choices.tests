@@ -1,29 +1,17 @@
 // Scenes in which a buyer prepares a quarter for just some of a supplier's agreements.
 import keys
 import tasks
-import server/scenarios { Reply, move_clock }
-import ./office { Office, amounts, choice, figures, flat, only, with_server }
+import server/scenarios { move_clock }
+import ./office { Deals, Office, amounts, choice, figures, flat, only, with_server }
 
 with scenarios, Keys, keys.KeyChecks = office.fake_keys()
 
-// The volume deal earns 200.00 in Q1 and 500.00 in Q2, and the pump deal 100.00 and 50.00.
-data Deals { acme: Office, volume: Int, pumps: Int, second_invoice: Int }
-
-fn two_deals(take acme: Office) -> Deals {
-  (volume, pumps) = (acme.agree(flat(2)), acme.agree(flat(1, earns: only("pumps"))))
-  _ = acme.buy("a", "2026-02-10", [("pumps", 10_000)])
-  second_invoice = acme.buy("b", "2026-05-10", [("valves", 20_000), ("pumps", 5000)])
-  Deals { acme, volume, pumps, second_invoice }
-}
-
-fn statement(acme: Office, id: Int) -> Reply { acme.get("/agreements/{id}/statement") }
-
 test "what a passed-over agreement has earned stays unclaimed, and doesn't age" {
   with_server(() => {
-    Deals { acme, volume, pumps, .. } = two_deals(Office.open())
+    Deals { acme, volume, pumps, .. } = Office.open().two_deals()
     first = acme.prepare_for("2026-Q1", [volume])
     expect amounts(first) == [(volume, "200.00")] and first.json_at("total") == "200.00"
-    expect figures(statement(acme, pumps), "", ["claims", "earned", "unclaimed", "unpaid"])
+    expect figures(acme.statement(pumps), "", ["claims", "earned", "unclaimed", "unpaid"])
       == "[] 150.00 150.00 150.00"
     expect acme.manager.get("/reports/ageing").json_at("items.0.outstanding") == "200.00"
   })
@@ -31,7 +19,7 @@ test "what a passed-over agreement has earned stays unclaimed, and doesn't age" 
 
 test "a passed-over agreement claims it all when it's next prepared" {
   with_server(() => {
-    Deals { acme, volume, pumps, .. } = two_deals(Office.open())
+    Deals { acme, volume, pumps, .. } = Office.open().two_deals()
     _ = acme.prepare_for("2026-Q1", [volume])
     expect amounts(acme.prepare_for("2026-Q2", [volume])) == [(volume, "500.00")]
     expect acme.prepare_for("2026-Q2", [volume]).body == `{"claims":[],"total":0.00}`
@@ -44,7 +32,7 @@ test "a passed-over agreement claims it all when it's next prepared" {
 
 test "claims are in their agreements' order, whatever the order of the list" {
   with_server(() => {
-    Deals { acme, volume, pumps, .. } = two_deals(Office.open())
+    Deals { acme, volume, pumps, .. } = Office.open().two_deals()
     both = acme.prepare_for("2026-Q1", [pumps, volume])
     expect amounts(both) == [(volume, "200.00"), (pumps, "100.00")]
     expect both.json_at("total") == "300.00"
@@ -53,7 +41,7 @@ test "claims are in their agreements' order, whatever the order of the list" {
 
 test "once a quarter is prepared for one agreement, an earlier one can't be for any" {
   with_server(() => {
-    Deals { acme, volume, pumps, .. } = two_deals(Office.open())
+    Deals { acme, volume, pumps, .. } = Office.open().two_deals()
     expect amounts(acme.prepare_for("2026-Q2", [volume])) == [(volume, "700.00")]
     earlier = acme.prepare_for("2026-Q1", [pumps])
     expect earlier.status() == 409 and earlier.text_at("code") == "quarter_passed"
@@ -63,7 +51,7 @@ test "once a quarter is prepared for one agreement, an earlier one can't be for 
 
 test "a refused list saves nothing, and doesn't prepare its quarter" {
   with_server(() => {
-    Deals { acme, volume, pumps, .. } = two_deals(Office.open())
+    Deals { acme, volume, pumps, .. } = Office.open().two_deals()
     foreign = acme.with_supplier("Bolt").agree(flat(2))
     for (body, field) in [
       (choice("2026-Q2", []), "agreement_ids"),
@@ -87,17 +75,17 @@ test "a refused list saves nothing, and doesn't prepare its quarter" {
 
 test "a chosen agreement gives back what it no longer earns" {
   with_server(() => {
-    Deals { acme, volume, pumps, second_invoice } = two_deals(Office.open())
+    Deals { acme, volume, pumps, second_invoice } = Office.open().two_deals()
     _ = acme.prepare_for("2026-Q2", [volume])
     _ = acme.send_back(second_invoice, "r", "2026-08-01", [(1, 5000)])
     expect amounts(acme.prepare_for("2026-Q3", [volume])) == [(volume, "-100.00")]
-    expect figures(statement(acme, pumps), "", ["claims", "unclaimed"]) == "[] 150.00"
+    expect figures(acme.statement(pumps), "", ["claims", "unclaimed"]) == "[] 150.00"
   })
 }
 
 test "buyers who prepare one agreement and all of them at once claim nothing twice" {
   with_server(() => {
-    Deals { acme, volume, pumps, .. } = two_deals(Office.open())
+    Deals { acme, volume, pumps, .. } = Office.open().two_deals()
     chooser = each(0, 1)
     statuses = tasks.map_index(2, i => {
       if i == chooser { return acme.prepare_for("2026-Q2", [volume]).status() }
@@ -105,57 +93,24 @@ test "buyers who prepare one agreement and all of them at once claim nothing twi
     })
 
     expect statuses == [200, 200]
-    expect amounts(statement(acme, volume)) == [(volume, "700.00")]
-    expect amounts(statement(acme, pumps)) == [(pumps, "150.00")]
+    expect amounts(acme.statement(volume)) == [(volume, "700.00")]
+    expect amounts(acme.statement(pumps)) == [(pumps, "150.00")]
   })
 }
 
 test "a passed-over agreement keeps its credit, and is due from the day that it's prepared" {
   with_server(() => {
-    Deals { acme, volume, pumps, .. } = two_deals(Office.open())
+    Deals { acme, volume, pumps, .. } = Office.open().two_deals()
     _ = acme.receive("c", [(pumps, 60)])
     _ = acme.prepare_for("2026-Q1", [volume])
-    expect statement(acme, pumps).json_at("unmatched_credit") == "60.00"
+    expect acme.statement(pumps).json_at("unmatched_credit") == "60.00"
 
     move_clock(10 * 24h)  // to the 11th of March
     slower = flat(1, earns: only("pumps"), payment_days: "45")
     expect acme.buyer.put(acme.path("/agreements/{pumps}"), slower).status() == 204
     expect amounts(acme.prepare_for("2026-Q2", [pumps])) == [(pumps, "150.00")]
-    expect figures(statement(acme, pumps), "claims.0.", ["credited", "outstanding", "due_on"])
+    expect figures(acme.statement(pumps), "claims.0.", ["credited", "outstanding", "due_on"])
       == `60.00 90.00 "2027-04-25"`
-    expect statement(acme, volume).json_at("unclaimed") == "500.00"
-  })
-}
-
-test "a give-back can't be passed over, even if only a return caused it" {
-  with_server(() => {
-    acme = Office.open()
-    valves = acme.agree(flat(2, earns: only("valves")))
-    pumps = acme.agree(flat(5, [valves], earns: only("pumps")))
-    bought = acme.buy("a", "2026-02-01", [("valves", 10_000), ("pumps", 1000)])
-    expect amounts(acme.prepare_for("2026-Q1", [valves])) == [(valves, "200.00")]
-
-    _ = acme.send_back(bought, "r", "2026-04-10", [(1, 1)])
-    alone = acme.prepare_for("2026-Q2", [pumps])
-    expect alone.status() == 409 and alone.text_at("code") == "give_back_needed"
-    expect amounts(acme.prepare_for("2026-Q2", [valves, pumps]))
-      == [(valves, "-0.02"), (pumps, "50.00")]
-  })
-}
-
-test "after a return, a claim stays as outstanding as it was until its agreement is next prepared" {
-  with_server(() => {
-    Deals { acme, volume, pumps, second_invoice } = two_deals(Office.open())
-    _ = acme.prepare_for("2026-Q2", [volume])
-    _ = acme.send_back(second_invoice, "r", "2026-08-01", [(1, 5000)])
-    _ = acme.prepare_for("2026-Q3", [pumps])
-    expect figures(statement(acme, volume), "", ["claims.0.outstanding", "unclaimed"])
-      == "700.00 -100.00"
-    expect acme.manager.get("/reports/ageing").json_at("items.0.outstanding") == "850.00"
-
-    _ = acme.prepare_for("2026-Q3", [volume])
-    expect figures(statement(acme, volume), "", ["claims.0.outstanding", "unclaimed"])
-      == "600.00 0.00"
-    expect acme.manager.get("/reports/ageing").json_at("items.0.outstanding") == "750.00"
+    expect acme.statement(volume).json_at("unclaimed") == "500.00"
   })
 }

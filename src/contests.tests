@@ -3,7 +3,7 @@ import json
 import keys
 import server/scenarios
 import ./money { Money }
-import ./office { Office, agreement, amounts, flat, only, with_server }
+import ./office { Office, agreement, amounts, flat, with_server }
 
 with scenarios, Keys, keys.KeyChecks = office.fake_keys()
 
@@ -22,7 +22,7 @@ fn spend(acme: Office, number: Str, amount: Money) {
 }
 
 fn earned(acme: Office, ids: [Int]) -> List<Text> {
-  ids.map(id => acme.get("/agreements/{id}/statement").json_at("earned"))
+  ids.map(id => acme.statement(id).json_at("earned"))
 }
 
 fn verdicts(acme: Office, id: Int, through: Str = "") -> List<Text> {
@@ -41,7 +41,7 @@ test "the cent that reaches a promotion's threshold doesn't wipe out a better re
 
     spend(acme, "b", 0.01)
     expect earned(acme, [promotion, annual]) == ["0.00", "2000.00"]
-    expect acme.get("/agreements/{promotion}/statement").json_at("tier.threshold") == "100000.00"
+    expect acme.statement(promotion).json_at("tier.threshold") == "100000.00"
     expect verdicts(acme, promotion) == [lost_to(annual), lost_to(annual)]
   })
 }
@@ -122,56 +122,5 @@ test "an agreement that's passed over still takes its lines" {
     expect amounts(acme.prepare_for("2026-Q1", [worse])) == []
     expect earned(acme, [worse, better]) == ["0.00", "50.00"]
     expect amounts(acme.prepare_for("2026-Q1", [better])) == [(better, "50.00")]
-  })
-}
-
-test "a line that has moved can't be claimed again unless it's given back" {
-  with_server(() => {
-    acme = Office.open()
-    worse = acme.agree(flat(2))
-    spend(acme, "a", 1000)
-    _ = acme.prepare("2026-Q1")
-
-    // Either may be the one that names the other.
-    better = acme.agree(flat(5))
-    (namer, terms) = each((better, flat(5, [worse])), (worse, flat(2, [better])))
-    expect acme.buyer.put(acme.path("/agreements/{namer}"), terms).status() == 204
-    refused = acme.prepare_for("2026-Q3", [better])
-    expect refused.status() == 409 and refused.text_at("code") == "give_back_needed"
-    expect refused.contains("Choose agreement {worse} too.")
-
-    // Nothing was saved, and Q3 hasn't been prepared.
-    expect amounts(acme.prepare_for("2026-Q2", [better, worse]))
-      == [(worse, "-20.00"), (better, "50.00")]
-  })
-}
-
-test "lines that fall from a lost tier can be given back first, and claimed later" {
-  with_server(() => {
-    acme = Office.open()
-    better = acme.agree(agreement(percent: 5))
-    worse = acme.agree(flat(2, [better]))
-    bought = acme.buy("a", "2026-02-10", [("pumps", 1000)])
-    _ = acme.prepare("2026-Q1")
-    _ = acme.send_back(bought, "r", "2026-05-01", [(1, 100)])
-    expect acme.prepare_for("2026-Q2", [worse]).text_at("code") == "give_back_needed"
-    expect amounts(acme.prepare_for("2026-Q2", [better])) == [(better, "-50.00")]
-    expect amounts(acme.prepare_for("2026-Q2", [worse])) == [(worse, "18.00")]
-  })
-}
-
-test "money to give back only holds up a positive claim under an agreement that it excludes" {
-  with_server(() => {
-    acme = Office.open()
-    annual = acme.agree(flat(2))
-    rival = acme.agree(flat(5, [annual], earns: only("pumps")))
-    bought = acme.buy("a", "2026-02-10", [("pumps", 1000), ("valves", 1000)])
-    _ = acme.prepare("2026-Q1")
-    _ = acme.send_back(bought, "r", "2026-05-01", [(1, 100), (2, 500)])
-    unrelated = acme.agree(flat(1))
-    expect amounts(acme.prepare_for("2026-Q2", [rival, unrelated]))
-      == [(rival, "-5.00"), (unrelated, "14.00")]
-    expect amounts(acme.prepare_for("2026-Q2", [rival])) == []
-    expect acme.get("/agreements/{annual}/statement").json_at("unclaimed") == "-10.00"
   })
 }

@@ -1,4 +1,4 @@
-// Scenes about codes and document numbers that were pasted with characters that a clerk can't see.
+// Tests of codes and document numbers that were pasted with characters that a clerk can't see.
 import keys
 import server/db { Schema }
 import server/scenarios { Reply, TestClient }
@@ -6,6 +6,7 @@ import server/test_db
 import ./database
 import ./main
 import ./office { Office, agreement, invoice, with_server }
+import ./terms
 
 with scenarios, Keys, keys.KeyChecks = office.fake_keys()
 
@@ -101,6 +102,46 @@ test "what was saved with such characters still opens, is found and earns as it 
   })
 }
 
+// This goes by Unicode's lists of characters, and not by the tests that the server makes.
+fn refused_characters() -> Set<Int> {
+  var refused = Set.of([0x2212])
+  for property in ["Cc", "Cf", "Default_Ignorable_Code_Point", "White_Space", "Pd"] {
+    ranges = unicode.property_ranges(property) else panic("that's a property")
+    for range in ranges.chunks(2) {
+      for point in range[0]..=range[1] { _ = refused.add(point) }
+    }
+  }
+
+  refused.retain(point => point != 0x20 and point != 0x2d)
+  refused
+}
+
+// Returns the code that would be saved, or else the refusal.
+fn outcome(typed: Str) -> Text {
+  new = json.decode<NewCode>(json.quote(typed))
+  code = new.checked("code") catch e { return e.public_message() }
+  "{code}"
+}
+
+test "any character is refused in a code just if it's invisible, an odd space or an odd dash" {
+  set_time_limit(120s)
+  refused = refused_characters()
+  for point in 0..0x11_0000 {
+    character = Char.of(u32(point)) else continue
+    for typed in ["a{character}b", "{character}a{character}"] {
+      is_trimmed = typed.starts_with("{character}a") and character.is_space()
+      if refused.has(point) and not is_trimmed {
+        expect outcome(typed).contains("U+{point.hex(4).upper_ascii()}")
+      } else {
+        // It's spelled as it always was, and putting it in capitals has brought in nothing odd.
+        saved = outcome(typed)
+        expect saved == "{terms.code(typed)}" and not saved.contains("  ")
+        expect not saved.char_list().any(each => refused.has(Int(each)))
+      }
+    }
+  }
+}
+
 // Each code in `body` is the name of its own field, between < and >.
 data Write { caller: TestClient, method: Text, path: Text, body: Text }
 
@@ -156,7 +197,7 @@ fn all_saved(acme: Office) -> List<Text> {
   paths.map(path => acme.get(path).body) + [acme.manager.get("/suppliers").body]
 }
 
-// suppliers.tests tries every character in one field, and this tries each kind in every field.
+// The test above tries every character in one code, and this tries each kind in every field.
 test "wherever a new code has an odd character, it's refused by name and nothing is saved" {
   odd_codes: List<(Text, Text)> = [
     ("a\u{0}b", "U+0000"),  // Postgres can't store this.

@@ -67,6 +67,8 @@ pub fn Office.path(self, rest: Str) -> Text { "/suppliers/{@supplier}{rest}" }
 
 pub fn Office.get(self, rest: Str) -> Reply { @manager.get(@path(rest)) }
 
+pub fn Office.statement(self, agreed: Int) -> Reply { @get("/agreements/{agreed}/statement") }
+
 // Unless it's told otherwise, 2% on everything in the year, once that reaches 1,000. `tiers`, the
 // scopes and `payment_days` are JSON, so that a test can send what's malformed.
 pub fn agreement(
@@ -225,7 +227,7 @@ pub fn Office.delete_write_off(self, id: Int) -> Int {
   @manager.delete(@path("/write-offs/{id}")).status()
 }
 
-pub fn Claimed.statement(self) -> Reply { @acme.get("/agreements/{@agreed}/statement") }
+pub fn Claimed.statement(self) -> Reply { @acme.statement(@agreed) }
 
 // What Q1 and then Q2 have withdrawn, credited, written off and outstanding, as in
 // "(0 50 0 150) (0 400 0 0)".
@@ -233,6 +235,16 @@ pub fn Claimed.parts(self) -> Text {
   shown = @statement()
   names: List<Str> = ["withdrawn", "credited", "written_off", "outstanding"]
   [0, 1].map(at => "({figures(shown, "claims.{at}.", names)})").join(" ").replace(".00", "")
+}
+
+// The volume deal earns 200.00 in Q1 and 500.00 in Q2, and the pump deal 100.00 and 50.00.
+pub data Deals { acme: Office, volume: Int, pumps: Int, second_invoice: Int }
+
+pub fn Office.two_deals(self) -> Deals {
+  (volume, pumps) = (@agree(flat(2)), @agree(flat(1, earns: only("pumps"))))
+  _ = @buy("a", "2026-02-10", [("pumps", 10_000)])
+  second_invoice = @buy("b", "2026-05-10", [("valves", 20_000), ("pumps", 5000)])
+  Deals { acme: self, volume, pumps, second_invoice }
 }
 
 // Sends a write straight to the database, as a faulty route or another program might.
