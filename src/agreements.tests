@@ -146,3 +146,12 @@ test "every agreement gets its claim, in order, however many batches they're rea
     expect office.amounts(acme.prepare("2026-Q1")).map(claimed => claimed.0) == ids
   })
 }
+
+test "an odd code is refused before a bad rate is" {
+  with_server(() => {
+    acme = Office.open()
+    terms = flat(0, earns: `{"only":{"skus":["p\u20131"]}}`)
+    refused = acme.buyer.post(acme.path("/agreements"), terms)
+    expect refused.status() == 400 and refused.text_at("field") == "earns.only.skus[0]"
+  })
+}

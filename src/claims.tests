@@ -67,6 +67,40 @@ test "a quarter is prepared once it has ended, and again until a later one is" {
   })
 }
 
+test "a quarter is prepared even if there's no agreement to claim under" {
+  with_server(() => {
+    acme = Office.open()
+    _ = acme.buy("a", "2026-02-10", [("pumps", 1000)])
+    expect acme.prepare("2026-Q2").body == `{"claims":[],"total":0.00}`
+
+    _ = acme.agree(flat(2))
+    earlier = acme.prepare("2026-Q1")
+    expect earlier.status() == 409 and earlier.text_at("code") == "quarter_passed"
+    expect acme.prepare("2026-Q2").json_at("total") == "20.00"
+  })
+}
+
+test "a repeat with the same key gets the first reply, and claims nothing that's new" {
+  with_server(() => {
+    acme = Office.open()
+    id = acme.agree(flat(2))
+    keyed = Office { ..acme, buyer: acme.buyer.with_header("idempotency-key", "k") }
+    _ = acme.buy("a", "2026-02-10", [("pumps", 1000)])
+    first = keyed.prepare("2026-Q1")
+    expect first.json_at("total") == "20.00"
+
+    _ = acme.buy("b", "2026-02-10", [("pumps", 500)])
+    expect keyed.prepare("2026-Q1").body == first.body
+    expect acme.statement(id).int_at("claims.size") == 1
+    expect acme.statement(id).json_at("unclaimed") == "10.00"
+
+    reused = keyed.prepare("2026-Q2")
+    expect reused.status() == 409 and reused.text_at("code") == "key_reused"
+    rekeyed = Office { ..acme, buyer: acme.buyer.with_header("idempotency-key", "l") }
+    expect rekeyed.prepare("2026-Q1").json_at("total") == "10.00"
+  })
+}
+
 test "a quarter can't be prepared until its last day is over" {
   with_server(() => {
     acme = Office.open()

@@ -33,6 +33,16 @@ test "a credit has to be for something, under an agreement with its own supplier
   })
 }
 
+test "a credit's agreements are checked before its number is found to be a duplicate" {
+  with_server(() => {
+    acme = Office.open()
+    (own, foreign) = (acme.agree(agreement()), acme.with_supplier("bolt").agree(agreement()))
+    _ = acme.receive("c", [(own, 1)])
+    refused = acme.enter("/credits", credit("c", [(foreign, none, 1)]))
+    expect refused.status() == 400 and refused.text_at("field") == "lines[0].agreement_id"
+  })
+}
+
 test "a credit can't be dated after tomorrow" {
   with_server(() => {
     acme = Office.open()

@@ -72,3 +72,24 @@ test "a give-back can't be passed over, even if only a return caused it" {
       == [(valves, "-0.02"), (pumps, "50.00")]
   })
 }
+
+test "where several have money to give back, the refusal names the first that's passed over" {
+  with_server(() => {
+    acme = Office.open()
+    (a, b) = (acme.agree(flat(1)), acme.agree(flat(2)))
+    _ = acme.buy("a", "2026-02-10", [("pumps", 1000)])
+    expect amounts(acme.prepare("2026-Q1")) == [(a, "10.00"), (b, "20.00")]
+
+    c = acme.agree(flat(5, [b, a]))
+    choices: List<(List<Int>, Int)> = [([c], a), ([c, a], b), ([c, b], a)]
+    for (chosen, named) in choices {
+      refused = acme.prepare_for("2026-Q2", chosen)
+      expect refused.status() == 409 and refused.text_at("code") == "give_back_needed"
+      expect refused.contains("Choose agreement {named} too.")
+    }
+
+    prepared = acme.prepare_for("2026-Q2", [c, a, b])
+    expect amounts(prepared) == [(a, "-10.00"), (b, "-20.00"), (c, "50.00")]
+    expect prepared.json_at("total") == "20.00"
+  })
+}

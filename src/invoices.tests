@@ -127,3 +127,12 @@ test "invoices that were entered before the database kept a tally are in it" {
     expect test_db.rows("select invoiced from supplier where id = 1") == [[some("100.00")]]
   })
 }
+
+test "an invoice's number is checked before its supplier is, and its date after" {
+  with_server(() => {
+    nobody = Office { ..Office.open(), supplier: 99 }
+    odd = nobody.enter("/invoices", invoice("a\u{2013}1", "2026-02-10", [("pumps", 1)]))
+    expect odd.status() == 400 and odd.text_at("field") == "number"
+    expect nobody.enter("/invoices", invoice("a", "2099-02-10", [("pumps", 1)])).status() == 404
+  })
+}

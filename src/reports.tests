@@ -1,6 +1,6 @@
 import keys
 import server/scenarios
-import ./office { Office, agreement, only, with_server }
+import ./office { Office, agreement, hire, only, with_server }
 
 with scenarios, Keys, keys.KeyChecks = office.fake_keys()
 
@@ -66,5 +66,37 @@ test "a `next` from the list of suppliers starts a report after that supplier" {
     next = acme.manager.get("/suppliers?limit=2").text_at("next")
     rest = acme.manager.get("/reports/{report}?after={next}")
     expect rest.int_at("items.size") == 1 and rest.int_at("items.0.supplier.id") == third.supplier
+  })
+}
+
+test "each report is empty with no suppliers, and lists one that has no agreement" {
+  (report, rest) = each(
+    ("unpaid", `"unpaid":0.00,"overpaid":0.00,"written_off":0.00,"agreements":[]`),
+    (
+      "ageing",
+      `"outstanding":0.00,"not_due":0.00,"days_1_30":0.00,"days_31_60":0.00,"days_61_90":0.00,"over_90":0.00,"claims":[]`,
+    ),
+    ("tiers", `"agreements":[]`),
+  )
+
+  with_server(() => {
+    manager = hire("max", "manager")
+    expect manager.get("/reports/{report}").json_at("items") == "[]"
+
+    _ = Office.open().buy("a", "2026-02-10", [("pumps", 1000)])
+    expect manager.get("/reports/{report}").json_at("items")
+      == `[{"supplier":{"id":1,"code":"ACME","name":"Acme"},*}]`.replace("*", rest)
+  })
+}
+
+test "a page of a report has 1 to 100 suppliers" {
+  report = each("unpaid", "ageing", "tiers")
+  with_server(() => {
+    manager = hire("max", "manager")
+    expect manager.get("/reports/{report}?limit=100").status() == 200
+    for limit in [0, 101] {
+      refused = manager.get("/reports/{report}?limit={limit}")
+      expect refused.status() == 400 and refused.text_at("field") == "limit"
+    }
   })
 }

@@ -106,3 +106,18 @@ test "the database itself keeps a return on the invoice whose lines it reduces" 
       """)
   })
 }
+
+test "a repeated return is a duplicate before it's too large, and a refused number stays free" {
+  with_server(() => {
+    acme = Office.open()
+    bought = acme.buy("a", "2026-02-10", [("pumps", 600)])
+    _ = acme.send_back(bought, "R", "2026-03-01", [(1, 400)])
+    for (number, code) in [("R", "duplicate"), ("R2", "over_returned")] {
+      body = goods_return(number, "2026-03-01", [(1, 400)])
+      refused = acme.enter("/invoices/{bought}/returns", body)
+      expect refused.status() == 409 and refused.text_at("code") == code
+    }
+
+    _ = acme.send_back(bought, "R2", "2026-03-01", [(1, 200)])
+  })
+}
