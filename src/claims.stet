@@ -160,7 +160,7 @@ fn prepare_claims(buyer: Buyer, edit tx: Tx, supplier: Int, request: Request) ->
     id == supplier and access.lock_supplier(id: supplier) returned _
   }
 
-  claim before purchases.standings(_, id, through) {
+  claim before purchases.standings_pausing(_, id, through) {
     id == supplier
       and access.lock_supplier(id: supplier) returned _
       and through == request.quarter.last_day()
@@ -170,7 +170,7 @@ fn prepare_claims(buyer: Buyer, edit tx: Tx, supplier: Int, request: Request) ->
   // don't depend on the choice, and no chosen agreement with something to claim is left out.
   claim before save(_, _, _, _, standing, amount) {
     last all_on returned earlier
-      and last purchases.standings returned standings
+      and last purchases.standings_pausing returned standings
       and standings.has(standing)
       and is_chosen(request, standing)
       and amount != 0
@@ -179,7 +179,7 @@ fn prepare_claims(buyer: Buyer, edit tx: Tx, supplier: Int, request: Request) ->
 
   claim if succeeds {
     last all_on returned earlier
-      and last purchases.standings returned standings
+      and last purchases.standings_pausing returned standings
       and every due in standings {
         left_to_claim(due, earlier) == 0
           or not is_chosen(request, due)
@@ -191,7 +191,7 @@ fn prepare_claims(buyer: Buyer, edit tx: Tx, supplier: Int, request: Request) ->
   // excludes.
   claim before save(_, _, _, _, standing, amount) {
     last all_on returned earlier
-      and last purchases.standings returned standings
+      and last purchases.standings_pausing returned standings
       and every other in standings {
         if amount > 0 and are_exclusive(standing, other) and left_to_claim(other, earlier) < 0 {
           is_chosen(request, other)
@@ -220,7 +220,7 @@ fn prepare_claims(buyer: Buyer, edit tx: Tx, supplier: Int, request: Request) ->
   }
 
   earlier = all_on(edit tx, supplier)
-  standings = purchases.standings(edit tx, supplier, last_day)
+  standings = purchases.standings_pausing(edit tx, supplier, last_day)
   refuse_double_claims(request, standings, earlier)
   var claims = List<Claim>()
   for at, standing in standings {

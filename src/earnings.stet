@@ -6,6 +6,9 @@ import ./money { Total }
 import ./terms { Agreement, Purchase, Terms, falls_under }
 import ./tiers
 
+// The `pause` for a caller that shares its core in another way, as a read does by yielding.
+pub fn no_pause() {}
+
 // An agreement, and the purchases that count toward its thresholds. Exclusions don't change what
 // counts, so this is known before any line is given out.
 pub data Contender { agreement: Agreement, counted: Total }

@@ -26,13 +26,13 @@ fn pumps_and_valves(pumps: Total, valves: Total) -> List<Purchase> {
 }
 
 fn ranked(agreements: [Agreement], purchases: [Purchase]) -> Ranking {
-  rank(agreements, purchases, () => {})
+  rank(agreements, purchases, no_pause)
 }
 
 // Each agreement's id, and what it has earned, in order of rank.
 fn earned(agreements: [Agreement], purchases: [Purchase]) -> Text {
   ranked(agreements, purchases)
-    .standings(purchases, () => {})
+    .standings(purchases, no_pause)
     .map(standing => "{standing.agreement.id}: {standing.earned}")
     .join(", ")
 }
@@ -112,10 +112,10 @@ test "a return of one cent can lose a tier, which gives its lines to the next ag
 test "a purchase on the last day is included, and one on the next can't even reach a tier" {
   purchases = [bought("2026-04-01", "p1", "pumps", 500), bought("2026-03-31", "p1", "pumps", 600)]
   [in_march] =
-    standings_through([annual(1)], purchases, day("2026-03-31"), () => {}) else panic("one")
+    standings_through([annual(1)], purchases, day("2026-03-31"), no_pause) else panic("one")
   expect in_march.counted == 600 and in_march.earned == 0
   through = each(some(day("2026-04-01")), some(day("9999-12-31")), none)
-  expect standings_through([annual(1)], purchases, through, () => {})[0].earned == 22
+  expect standings_through([annual(1)], purchases, through, no_pause)[0].earned == 22
 }
 
 test "no purchases earn nothing" {

@@ -10,7 +10,7 @@ import ./agreements
 import ./earnings { Ranking, Standing }
 import ./fields { Code }
 import ./groups { Distinctions }
-import ./terms { Purchase }
+import ./terms { Agreement, Purchase }
 import ./turns { Pace }
 
 pub data Line { invoice_id: Int, line: Int, purchase: Purchase }
@@ -73,75 +73,72 @@ fn allow_time(edit tx: Tx, supplier: Int) {
     """)
 }
 
-pub fn ranking(edit tx: Tx, supplier: Int, through: Date?) -> Ranking {
-  claim access.returns never called and access.LockedSupplier.returns never called
+// All that a supplier's rebates are worked out from.
+data Inputs { agreed: List<Agreement>, bought: List<Purchase> }
+
+// The lines are grouped for these agreements and this day. Later ones aren't left out yet.
+fn read_inputs(edit tx: Tx, supplier: Int, through: Date?) -> Inputs {
   claim if succeeds {
-    any agreements.all_with(_, id) returned agreed {
-      id == supplier and any totals(_, same_id, known) returned bought {
-        same_id == supplier
-          and identical(known, groups.distinctions(agreed, through))
-          and last earnings.rank(ranked, judged, _) returned found
-          and identical(ranked, agreed)
-          and identical(judged, earnings.bought_by(bought, through))
-          and identical(result, found)
-      }
-    }
+    last agreements.all_with(_, supplier) returned agreed
+      and last totals(_, supplier, known) returned bought
+      and identical(known, groups.distinctions(agreed, through))
+      and identical(result, Inputs { agreed, bought })
   }
 
   allow_time(edit tx, supplier)
   agreed = agreements.all_with(edit tx, supplier)
   bought = totals(edit tx, supplier, groups.distinctions(agreed, through))
-  serving.yielding(() => earnings.rank(agreed, earnings.bought_by(bought, through), () => {}))
+  Inputs { agreed, bought }
 }
 
-// What each of the supplier's agreements has earned, in the order that they were entered.
-pub fn standings(edit tx: Tx, supplier: Int, through: Date?) -> List<Standing> {
-  // That's the only table with a return's own date, so the date can't change what's earned.
-  claim access.returns never called and access.LockedSupplier.returns never called
+// That's the only table with a return's own date, so the date can't change what's earned.
+spec fn reads_no_returns() -> Bool {
+  access.returns never called and access.LockedSupplier.returns never called
+}
 
-  // It's the proved calculation, on this supplier's lines, grouped for these agreements and this
-  // day.
-  claim if succeeds {
-    any agreements.all_with(_, id) returned agreed {
-      id == supplier and any totals(_, same_id, known) returned bought {
-        same_id == supplier
-          and identical(known, groups.distinctions(agreed, through))
-          and last earnings.standings_through(ranked, judged, cutoff, _) returned found
-          and identical(ranked, agreed)
-          and identical(judged, bought)
-          and cutoff == through
-          and identical(result, found)
-      }
-    }
-  }
+// These came from the proved calculation, on this supplier's inputs and up to this day.
+spec fn are_worked_out(standings: [Standing], supplier: Int, through: Date?) -> Bool {
+  last read_inputs(_, supplier, through) returned inputs
+    and last earnings.standings_through(agreed, bought, through, _) returned found
+    and identical(agreed, inputs.agreed)
+    and identical(bought, inputs.bought)
+    and identical(standings, found)
+}
 
-  allow_time(edit tx, supplier)
-  agreed = agreements.all_with(edit tx, supplier)
-  bought = totals(edit tx, supplier, groups.distinctions(agreed, through))
+// What each of the supplier's agreements has earned, in the order that they were entered. This is
+// for a change, which holds the supplier's lock and can't yield its core, so it pauses.
+pub fn standings_pausing(edit tx: Tx, supplier: Int, through: Date) -> List<Standing> {
+  claim reads_no_returns()
+  claim if succeeds { are_worked_out(result, supplier, through) }
+
+  Inputs { agreed, bought } = read_inputs(edit tx, supplier, through)
   var pace = Pace.new()
   earnings.standings_through(agreed, bought, through, () => pace.pause(edit tx))
 }
 
-// The same for all that has been entered. A route that only reads may yield its core, which suits a
-// crowd of them better than pausing does.
-pub fn standings_now(edit tx: Tx, supplier: Int) -> List<Standing> {
-  claim access.returns never called and access.LockedSupplier.returns never called
+// The same for a read, on all that has been entered. Yielding suits a crowd of reads better than
+// pausing does.
+pub fn standings_yielding(edit tx: Tx, supplier: Int) -> List<Standing> {
+  claim reads_no_returns()
+  claim if succeeds { are_worked_out(result, supplier, none) }
+
+  Inputs { agreed, bought } = read_inputs(edit tx, supplier, none)
+  serving.yielding(() => earnings.standings_through(agreed, bought, none, earnings.no_pause))
+}
+
+// The order in which the supplier's agreements get their pick of the lines, for a read.
+pub fn ranking_yielding(edit tx: Tx, supplier: Int, through: Date?) -> Ranking {
+  claim reads_no_returns()
   claim if succeeds {
-    any agreements.all_with(_, id) returned agreed {
-      id == supplier and any totals(_, same_id, known) returned bought {
-        same_id == supplier
-          and identical(known, groups.distinctions(agreed, none))
-          and last earnings.standings_through(ranked, judged, cutoff, _) returned found
-          and identical(ranked, agreed)
-          and identical(judged, bought)
-          and cutoff is none
-          and identical(result, found)
-      }
-    }
+    last read_inputs(_, supplier, through) returned inputs
+      and last earnings.rank(ranked, judged, _) returned found
+      and identical(ranked, inputs.agreed)
+      and identical(judged, earnings.bought_by(inputs.bought, through))
+      and identical(result, found)
   }
 
-  allow_time(edit tx, supplier)
-  agreed = agreements.all_with(edit tx, supplier)
-  bought = totals(edit tx, supplier, groups.distinctions(agreed, none))
-  serving.yielding(() => earnings.standings_through(agreed, bought, none, () => {}))
+  Inputs { agreed, bought } = read_inputs(edit tx, supplier, through)
+  serving.yielding(
+    () => earnings.rank(agreed, earnings.bought_by(bought, through), earnings.no_pause)
+  )
 }

@@ -117,7 +117,7 @@ fn report_tiers(_: Manager, paging: Paging) -> Page<Targets> {
 
 // Once an agreement has ended, buying more can't bring its next tier closer.
 fn targets_with(edit tx: Tx, supplier: Supplier, today: Date) -> Targets {
-  agreements = purchases.standings_now(edit tx, supplier.id)
+  agreements = purchases.standings_yielding(edit tx, supplier.id)
     .filter(standing => today <= standing.agreement.terms.ends_on)
     .map(standing => Target {
       agreement_id: standing.agreement.id,

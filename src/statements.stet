@@ -44,7 +44,7 @@ pub data Position { standing: Standing, ledger: Ledger }
 
 pub fn positions(edit tx: Tx, supplier: Int) -> List<Position> {
   by_agreement = ledgers.all_with(edit tx, supplier)
-  purchases.standings_now(edit tx, supplier).map(standing => Position {
+  purchases.standings_yielding(edit tx, supplier).map(standing => Position {
     ledger: by_agreement.get(standing.agreement.id) else Ledger {},
     standing,
   })
@@ -118,7 +118,7 @@ fn decide_lines(
   through: Date?,
   wanted: db.PageRequest,
 ) -> Page<DecidedLine> {
-  ranking = purchases.ranking(edit tx, supplier, through)
+  ranking = purchases.ranking_yielding(edit tx, supplier, through)
   at = error.found(ranking.contenders.find_where(contender => contender.agreement.id == id))
   agreed = ranking.contenders[at].agreement.terms
   last = min(agreed.ends_on, through else agreed.ends_on)
