@@ -20,8 +20,11 @@ import ./terms
 
 pub fn add_routes(edit router: http.Router<Text>) {
   router.query("GET /suppliers/:supplier/claims", list_claims)
-  router.change("POST /suppliers/:supplier/claims", prepare_claims)
+  router.change(prepare_route, prepare_claims)
 }
+
+// turns.stet limits how many of these run at once.
+pub const prepare_route = "POST /suppliers/:supplier/claims"
 
 // A claim keeps the figures that it was worked out from. A negative `amount` gives back some of
 // what was claimed before.

@@ -1,6 +1,7 @@
 // A buying office's service for suppliers' volume rebates. Any number of copies can share the
-// database. database.stet has the tables, and access.stet says who may do what. NOTES.md lists the
-// rules that must always hold, and README.md says what checks each one.
+// database. database.stet has the tables, access.stet says who may do what, and turns.stet how
+// requests share the server. NOTES.md lists the rules that must always hold, and README.md says
+// what checks each one.
 
 import cores
 import keys
@@ -16,7 +17,6 @@ import ./claims
 import ./credits
 import ./database
 import ./invoices
-import ./purchases
 import ./reports
 import ./returns
 import ./statements
@@ -59,17 +59,13 @@ fn add_routes(edit router: http.Router<Text>) {
   returns.add_routes(edit router)
   credits.add_routes(edit router)
 
-  // These read all of a supplier's agreements or claims, and most add up all of its purchases.
-  router.with(
-    http.Options { cpu: 30s, time_limit: purchases.time_limit, memory: 1 << 30 },
-    group => {
-      agreements.add_routes(edit group)
-      statements.add_routes(edit group)
-      claims.add_routes(edit group)
-      write_offs.add_routes(edit group)
-      reports.add_routes(edit group)
-    },
-  )
+  router.with(turns.long_work, group => {
+    agreements.add_routes(edit group)
+    statements.add_routes(edit group)
+    claims.add_routes(edit group)
+    write_offs.add_routes(edit group)
+    reports.add_routes(edit group)
+  })
 
   router.health("/healthz", () => true)
 }
@@ -84,7 +80,11 @@ fn main() {
     fail config.invalid("ADMIN_TOKEN", "it's under 16 bytes, so it could be guessed")
   }
 
-  http_config = http.Config { max_body: turns.max_body, staff_role: Int(Role.admin) }
+  http_config = http.Config {
+    max_body: turns.max_body,
+    time_limit: turns.usual_time_limit,
+    staff_role: Int(Role.admin),
+  }
 
   // Check the settings first, since a migration can't be undone.
   http_config.validate(host)

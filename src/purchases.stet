@@ -58,21 +58,6 @@ fn totals(edit tx: Tx, supplier: Int, known: Distinctions) -> List<Purchase> {
 // subquery or a join, it may go through all of the codes for every line.
 fn as_keys(codes: Set<Code>) -> Text { json.encode(Map.of(codes.keys(), code => (code, true))) }
 
-// For a request that works out rebates.
-pub const time_limit = 60s
-
-// A transaction may be idle while its rebates are worked out. Postgres ends one after three idle
-// seconds, so that a lost connection soon gives up its locks. That's ample for most suppliers, and
-// this only lifts it for the larger ones.
-fn allow_time(edit tx: Tx, supplier: Int) {
-  milliseconds: Text = "{time_limit.ms()}"
-  _ = tx.all<Text?>("""
-    select set_config('idle_in_transaction_session_timeout', {milliseconds}, true)
-    where exists (select 1 from {access.agreements(supplier)} offset 5)
-      or exists (select 1 from {access.invoice_lines(supplier)} offset 50000)
-    """)
-}
-
 // All that a supplier's rebates are worked out from.
 data Inputs { agreed: List<Agreement>, bought: List<Purchase> }
 
@@ -85,7 +70,7 @@ fn read_inputs(edit tx: Tx, supplier: Int, through: Date?) -> Inputs {
       and identical(result, Inputs { agreed, bought })
   }
 
-  allow_time(edit tx, supplier)
+  turns.allow_idling(edit tx, supplier)
   agreed = agreements.all_with(edit tx, supplier)
   bought = totals(edit tx, supplier, groups.distinctions(agreed, through))
   Inputs { agreed, bought }

@@ -15,6 +15,7 @@ import ./money { Money }
 import ./purchases
 import ./statements { Position, Progress }
 import ./suppliers { Supplier }
+import ./turns
 
 pub fn add_routes(edit router: http.Router<Text>) {
   router.read("GET /reports/unpaid", report_unpaid)
@@ -35,7 +36,7 @@ data Debts is Json {
 }
 
 fn report_unpaid(_: Manager, paging: Paging) -> Page<Debts> {
-  statements.in_turn(tx => {
+  turns.read_in_turn(tx => {
     page = tx.page<Supplier>(access.suppliers(), "id", paging.page())
     items =
       page.items.map(supplier => debts_of(supplier, statements.positions(edit tx, supplier.id)))
@@ -83,7 +84,7 @@ data AsOf is http.Query { on: Day? = none }
 data Aged is Json { supplier: Supplier, ageing: format.Flat<Ageing> }
 
 fn report_ageing(_: Manager, as_of: AsOf, paging: Paging) -> Page<Aged> {
-  statements.in_turn(tx => {
+  turns.read_in_turn(tx => {
     on: Date = as_of.on else time.date(Clock.now())
     page = tx.page<Supplier>(access.suppliers(), "id", paging.page())
     items = page.items.map(supplier => Aged {
@@ -105,7 +106,7 @@ data Target is Json {
 data Targets is Json { supplier: Supplier, agreements: List<Target> }
 
 fn report_tiers(_: Manager, paging: Paging) -> Page<Targets> {
-  statements.in_turn(tx => {
+  turns.read_in_turn(tx => {
     today = time.date(Clock.now())
     page = tx.page<Supplier>(access.suppliers(), "id", paging.page())
     Page {

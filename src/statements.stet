@@ -22,12 +22,6 @@ pub fn add_routes(edit router: http.Router<Text>) {
   router.read("GET /suppliers/:supplier/agreements/:id/lines", list_lines)
 }
 
-// A read that works out rebates may keep its connection for many seconds. So they get half of the
-// server's sixteen, and any more wait without one.
-pub fn in_turn<R: Owned>(work: fn(edit Tx) -> R fails error.Error) -> R {
-  turns.when_free("rebates", 8, () => db.snapshot(work))
-}
-
 pub data Progress { counted: Money, tier: Tier?, next_tier: NextTier? }
 pub Progress is Json { writes_null = true }
 
@@ -71,7 +65,7 @@ data Statement is Json {
 }
 
 fn show_statement(_: SignedIn<Text>, supplier: Int, id: Int) -> Statement {
-  all = in_turn(tx => positions(edit tx, supplier))
+  all = turns.read_in_turn(tx => positions(edit tx, supplier))
   position = error.found(all.first_where(one => one.standing.agreement.id == id))
   matched = position.ledger.matched()
   Statement {
@@ -108,7 +102,7 @@ fn list_lines(
   cutoff: Cutoff,
   paging: owned.Wanted<5000>,
 ) -> Page<DecidedLine> {
-  in_turn(tx => decide_lines(edit tx, supplier, id, cutoff.through, paging.page()))
+  turns.read_in_turn(tx => decide_lines(edit tx, supplier, id, cutoff.through, paging.page()))
 }
 
 fn decide_lines(
