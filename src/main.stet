@@ -17,6 +17,7 @@ import ./claims
 import ./credits
 import ./database
 import ./invoices
+import ./lines
 import ./reports
 import ./returns
 import ./statements
@@ -62,6 +63,7 @@ fn add_routes(edit router: http.Router<Text>) {
   router.with(turns.long_work, group => {
     agreements.add_routes(edit group)
     statements.add_routes(edit group)
+    lines.add_routes(edit group)
     claims.add_routes(edit group)
     write_offs.add_routes(edit group)
     reports.add_routes(edit group)
