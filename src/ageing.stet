@@ -28,7 +28,7 @@ pub Ageing is Json
 
 pub fn age(outcomes: [Outcome], on: Date) -> Ageing {
   // No debt is missing from the columns, or in two of them.
-  claim result.outstanding == outcomes.sum(one => max(one.settlement.outstanding, 0))
+  claim result.outstanding == outcomes.sum(one => max(one.settlement.value.outstanding, 0))
   claim result.outstanding
     == result.not_due + result.days_1_30 + result.days_31_60 + result.days_61_90 + result.over_90
 
@@ -55,7 +55,7 @@ pub fn age(outcomes: [Outcome], on: Date) -> Ageing {
   }
 
   for outcome in outcomes {
-    (prepared, outstanding) = (outcome.prepared, outcome.settlement.outstanding)
+    (prepared, outstanding) = (outcome.prepared.value, outcome.settlement.value.outstanding)
     if outstanding <= 0 { continue }
     days_overdue = max(time.days_between(prepared.due_on, on), 0)
     aged.outstanding += outstanding
@@ -84,7 +84,7 @@ pub fn age(outcomes: [Outcome], on: Date) -> Ageing {
 // The cents that are outstanding on claims that are more than `days` overdue.
 spec fn later_than(outcomes: [Outcome], on: Date, days: Int) -> Int {
   outcomes.sum(one => {
-    overdue = max(on.day_number() - one.prepared.due_on.day_number(), 0)
-    if overdue > days { max(one.settlement.outstanding.units, 0) } else { 0 }
+    overdue = max(on.day_number() - one.prepared.value.due_on.day_number(), 0)
+    if overdue > days { max(one.settlement.value.outstanding.units, 0) } else { 0 }
   })
 }

@@ -1,35 +1,34 @@
-// Gathers what has been claimed, credited and written off under each agreement, in the form that
-// matching.stet works on. This reads no purchases, so it's quick even for a large supplier.
+// Gathers what has been claimed, credited and written off under each agreement, and has
+// matching.stet match it. This reads no purchases, so it's quick even for a large supplier.
+import format
+import json { Json }
 import sql { Row }
 import server/db { Tx }
 import ./access
 import ./claims { Claim }
 import ./credits
-import ./matching { Demand, Matched, Settlement }
-import ./money { Total }
+import ./matching { Demand, Settlement }
+import ./money { Money, Total }
 
-pub data Entry { prepared: Claim, named: Total, write_offs: Total }
+// A claim, and what became of it. In JSON, the two are one object.
+pub data Outcome { prepared: format.Flat<Claim>, settlement: format.Flat<Settlement> }
+pub Outcome is Json
 
-// One agreement's claims, oldest first, and the sum of all its credits.
-pub data Ledger { entries: List<Entry> = [], credited: Total = 0 }
+// One agreement's claims, oldest first, the sum of all its credits, and the part of that sum that
+// no claim has asked for.
+pub data Ledger { outcomes: List<Outcome> = [], credited: Total = 0, unmatched: Money = 0 }
 
 // By agreement. One with no claims or credits is left out.
 pub fn all_with(edit tx: Tx, supplier: Int) -> Map<Int, Ledger> {
-  var ledgers = Map<Int, Ledger>()
-  for agreement, credited in credits.totals(edit tx, supplier) {
-    ledgers[agreement] = Ledger { credited }
-  }
-
+  credited = credits.totals(edit tx, supplier)
   named = credits.named_totals(edit tx, supplier)
   write_offs = write_off_totals(edit tx, supplier)
-  for prepared in claims.all_on(edit tx, supplier) {
-    entry = Entry {
-      prepared,
-      named: named.get(prepared.id) else 0,
-      write_offs: write_offs.get(prepared.id) else 0,
-    }
+  var claimed = claims.all_on(edit tx, supplier).group_by(prepared => prepared.agreement_id)
+  for agreement, _ in credited { _ = claimed.get_or_insert(agreement, []) }
 
-    ledgers.get_or_insert(prepared.agreement_id, Ledger {}).entries.push(entry)
+  var ledgers = Map<Int, Ledger>()
+  for agreement, prepared in claimed {
+    ledgers[agreement] = settle(prepared, named, write_offs, credited.get(agreement) else 0)
   }
 
   ledgers
@@ -46,25 +45,43 @@ fn write_off_totals(edit tx: Tx, supplier: Int) -> Map<Int, Total> {
   Map.of(sums, sum => (sum.claim_id, sum.amount))
 }
 
-pub fn Ledger.matched(self) -> Matched {
-  demands = @entries.map(entry => Demand {
-    amount: entry.prepared.amount,
-    named: entry.named,
-    write_offs: entry.write_offs,
+// `named` and `write_offs` are by claim.
+fn settle(
+  prepared: [Claim],
+  named: Map<Int, Total>,
+  write_offs: Map<Int, Total>,
+  credited: Total,
+) -> Ledger {
+  claim result.credited == credited and result.outcomes.size == prepared.size
+  claim last matching.match_credits(demands, credited) returned matched
+    and result.unmatched == matched.unmatched
+    and demands.size == prepared.size
+    and every at, one in prepared {
+      demands[at].amount == one.amount
+        and demands[at].named == (named.get(one.id) else 0)
+        and demands[at].write_offs == (write_offs.get(one.id) else 0)
+        and result.outcomes[at].prepared.value == one
+        and result.outcomes[at].settlement.value == matched.settlements[at]
+    }
+
+  demands = prepared.map(one => Demand {
+    amount: one.amount,
+    named: named.get(one.id) else 0,
+    write_offs: write_offs.get(one.id) else 0,
   })
 
-  matching.match_credits(demands, @credited)
-}
+  matched = matching.match_credits(demands, credited)
+  outcomes = List.filled_by(prepared.size, at => Outcome {
+    prepared: format.Flat(prepared[at]),
+    settlement: format.Flat(matched.settlements[at]),
+  })
 
-pub data Outcome { prepared: Claim, settlement: Settlement }
+  Ledger { outcomes, credited, unmatched: matched.unmatched }
+}
 
 // What became of each claim on a supplier, as its agreement's statement would show it.
 pub fn outcomes(edit tx: Tx, supplier: Int) -> List<Outcome> {
-  all_with(edit tx, supplier).values().flat_map(ledger => {
-    matched = ledger.matched()
-    List.filled_by(ledger.entries.size, at => Outcome {
-      prepared: ledger.entries[at].prepared,
-      settlement: matched.settlements[at],
-    })
-  })
+  var all = List<Outcome>()
+  for _, ledger in all_with(edit tx, supplier) { all.extend(ledger.outcomes) }
+  all
 }

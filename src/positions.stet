@@ -23,19 +23,19 @@ pub fn progress(standing: Standing) -> Progress {
 pub data Position { standing: Standing, ledger: Ledger }
 
 pub fn all_with(edit tx: Tx, supplier: Int) -> List<Position> {
-  by_agreement = ledgers.all_with(edit tx, supplier)
+  var by_agreement = ledgers.all_with(edit tx, supplier)
   purchases.standings_yielding(edit tx, supplier).map(standing => Position {
-    ledger: by_agreement.get(standing.agreement.id) else Ledger {},
+    ledger: by_agreement.swap_remove(standing.agreement.id) else Ledger {},
     standing,
   })
 }
 
 pub fn Position.balance(self) -> Balance {
   claim result.earned == @standing.earned and result.credited == @ledger.credited
-  claim result.claimed == @ledger.entries.sum(entry => entry.prepared.amount)
-  claim result.written_off == @ledger.matched().settlements.sum(settled => settled.written_off)
+  claim result.claimed == @ledger.outcomes.sum(one => one.prepared.value.amount)
+  claim result.written_off == @ledger.outcomes.sum(one => one.settlement.value.written_off)
 
-  claimed = @ledger.entries.sum(entry => entry.prepared.amount)
-  written_off = @ledger.matched().settlements.sum(settled => settled.written_off)
+  claimed = @ledger.outcomes.sum(one => one.prepared.value.amount)
+  written_off = @ledger.outcomes.sum(one => one.settlement.value.written_off)
   matching.balance(@standing.earned, claimed, @ledger.credited, written_off)
 }

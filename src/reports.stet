@@ -89,7 +89,8 @@ spec fn cleared(position: Position) -> Money {
 
 spec fn is_settled(position: Position) -> Bool {
   position.standing.earned == cleared(position)
-    and position.ledger.entries.sum(entry => entry.prepared.amount.units) == cleared(position).units
+    and position.ledger.outcomes.sum(one => one.prepared.value.amount.units)
+      == cleared(position).units
 }
 
 data AsOf is http.Query { on: Day? = none }

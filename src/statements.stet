@@ -4,8 +4,8 @@ import format
 import json { Json }
 import server/http { SignedIn }
 import server/verbs { Verbs }
-import ./claims { Claim }
-import ./matching { Balance, Settlement }
+import ./ledgers { Outcome }
+import ./matching { Balance }
 import ./money { Money }
 import ./positions { Progress }
 import ./turns
@@ -14,28 +14,22 @@ pub fn add_routes(edit router: http.Router<Text>) {
   router.read("GET /suppliers/:supplier/agreements/:id/statement", show_statement)
 }
 
-data SettledClaim is Json { prepared: format.Flat<Claim>, settlement: format.Flat<Settlement> }
-
 data Statement is Json {
   progress: format.Flat<Progress>,
   earning: Money,
   balance: format.Flat<Balance>,
-  claims: List<SettledClaim>,
+  claims: List<Outcome>,
   unmatched_credit: Money,
 }
 
 fn show_statement(_: SignedIn<Text>, supplier: Int, id: Int) -> Statement {
   all = turns.read_in_turn(tx => positions.all_with(edit tx, supplier))
   position = error.found(all.first_where(one => one.standing.agreement.id == id))
-  matched = position.ledger.matched()
   Statement {
     progress: format.Flat(positions.progress(position.standing)),
     earning: position.standing.earning,
     balance: format.Flat(position.balance()),
-    claims: List.filled_by(position.ledger.entries.size, at => SettledClaim {
-      prepared: format.Flat(position.ledger.entries[at].prepared),
-      settlement: format.Flat(matched.settlements[at]),
-    }),
-    unmatched_credit: matched.unmatched,
+    claims: position.ledger.outcomes,
+    unmatched_credit: position.ledger.unmatched,
   }
 }

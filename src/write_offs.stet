@@ -50,12 +50,13 @@ data NewWriteOff is Json { claim_id: Int, amount: Positive, reason: Name }
 fn add_write_off(manager: Manager, edit tx: Tx, supplier: Int, new: NewWriteOff) -> Created<Added> {
   locked = access.lock_supplier(edit tx, supplier)
   outcomes = ledgers.outcomes(edit tx, supplier)
-  outcome = outcomes.first_where(one => one.prepared.id == new.claim_id) else fail error.with_field(
-    error.bad_request("That isn't a claim on this supplier."),
-    "claim_id",
-  )
+  outcome = outcomes.first_where(one => one.prepared.value.id == new.claim_id)
+    else fail error.with_field(
+      error.bad_request("That isn't a claim on this supplier."),
+      "claim_id",
+    )
 
-  if new.amount > outcome.settlement.outstanding {
+  if new.amount > outcome.settlement.value.outstanding {
     refusal =
       error.conflict("That's more than the claim has outstanding.", code: "over_written_off")
     fail error.with_field(refusal, "amount")
