@@ -104,12 +104,44 @@ spec fn is_chosen(request: Request, standing: Standing) -> Bool {
   if request.agreement_ids is some(ids) { ids.has(standing.agreement.id) } else { true }
 }
 
-spec fn are_exclusive(one: Standing, other: Standing) -> Bool {
-  one.agreement.terms.excludes.has(other.agreement.id)
-    or other.agreement.terms.excludes.has(one.agreement.id)
+data Prepared is Json { claims: List<Claim>, total: Money }
+
+fn prepare_claims(buyer: Buyer, edit tx: Tx, supplier: Int, request: Request) -> Prepared {
+  // The figures are read under the supplier's lock, and stop at the quarter's last day.
+  claim before all_on(_, id) {
+    id == supplier and access.lock_supplier(id: supplier) returned _
+  }
+
+  claim before purchases.standings_pausing(_, id, through) {
+    id == supplier
+      and access.lock_supplier(id: supplier) returned _
+      and through == request.quarter.last_day()
+  }
+
+  // The claims are made from just those figures, which don't depend on the choice.
+  claim before save_chosen(_, _, locked, asked, standings, earlier) {
+    locked.id == supplier
+      and identical(asked, request)
+      and last all_on returned all_earlier
+      and last purchases.standings_pausing returned all_standings
+      and identical(earlier, all_earlier)
+      and identical(standings, all_standings)
+  }
+
+  claim if succeeds { save_chosen returned _ }
+
+  locked = access.lock_supplier(edit tx, supplier)
+  check_choice(edit tx, supplier, request)
+  advance_to(edit tx, locked, request.quarter)
+  earlier = all_on(edit tx, supplier)
+  standings = purchases.standings_pausing(edit tx, supplier, request.quarter.last_day())
+  claims = save_chosen(edit tx, buyer, locked, request, standings, earlier)
+  Prepared { total: claims.sum(prepared => prepared.amount), claims }
 }
 
-fn check_choice(ids: [Int], agreed: [Int]) {
+fn check_choice(edit tx: Tx, supplier: Int, request: Request) {
+  ids = request.agreement_ids else return
+  agreed = agreements.ids_with(edit tx, supplier)
   for at, id in ids {
     if not agreed.has(id) {
       refusal = error.bad_request("That isn't an agreement with this supplier.")
@@ -120,6 +152,78 @@ fn check_choice(ids: [Int], agreed: [Int]) {
       fail error.with_field(error.bad_request("That one is listed twice."), "agreement_ids[{at}]")
     }
   }
+}
+
+// Records that the supplier has been claimed on up to this quarter. The latest may be prepared
+// again, which only claims what has changed since.
+fn advance_to(edit tx: Tx, locked: LockedSupplier, quarter: Quarter) {
+  last_day = quarter.last_day()
+  if last_day >= time.date(Clock.now()) {
+    fail error.conflict("That quarter hasn't ended.", code: "quarter_open")
+  }
+
+  // Going back would give up what the later quarters earned.
+  advanced = tx.execute_and_count("""
+    update {locked.row()} set claimed_through = {last_day}
+    where claimed_through is null or claimed_through <= {last_day}
+    """)
+
+  if advanced == 0 {
+    fail error.conflict("A later quarter has been prepared.", code: "quarter_passed")
+  }
+}
+
+fn save_chosen(
+  edit tx: Tx,
+  buyer: Buyer,
+  locked: LockedSupplier,
+  request: Request,
+  standings: [Standing],
+  earlier: [Claim],
+) -> List<Claim> {
+  // Each claim is for a chosen agreement, and is what the figures leave to claim.
+  claim before save(_, _, on, quarter, standing, amount) {
+    on.id == locked.id
+      and quarter == request.quarter
+      and standings.has(standing)
+      and is_chosen(request, standing)
+      and amount != 0
+      and amount.units == left_to_claim(standing, earlier)
+  }
+
+  // No chosen agreement with something to claim is left out.
+  claim if succeeds {
+    every due in standings { is_dealt_with(due, request, earlier) }
+  }
+
+  // We never ask for more under one agreement while leaving too much claimed under one that it
+  // excludes.
+  claim before save(_, _, _, _, standing, amount) {
+    every other in standings {
+      if amount > 0 and are_exclusive(standing, other) and left_to_claim(other, earlier) < 0 {
+        is_chosen(request, other)
+      }
+    }
+  }
+
+  refuse_double_claims(request, standings, earlier)
+  var claims = List<Claim>()
+  for at, standing in standings {
+    invariant every due in standings[..at] { is_dealt_with(due, request, earlier) }
+
+    amount = unclaimed(standing, earlier)
+    if amount != 0 and request.chooses(standing) {
+      claims.push(save(edit tx, buyer, locked, request.quarter, standing, amount))
+    }
+  }
+
+  claims
+}
+
+spec fn is_dealt_with(due: Standing, request: Request, earlier: [Claim]) -> Bool {
+  left_to_claim(due, earlier) == 0
+    or not is_chosen(request, due)
+    or any save(_, _, _, _, saved, _) returned _ { identical(saved, due) }
 }
 
 // When a line moves between agreements that exclude each other, one gives it back as the other
@@ -150,99 +254,12 @@ fn refuse_double_claims(request: Request, standings: [Standing], earlier: [Claim
   }
 }
 
-data Prepared is Json { claims: List<Claim>, total: Money }
-
-// The latest quarter may be prepared again, which only claims what has changed since.
-fn prepare_claims(buyer: Buyer, edit tx: Tx, supplier: Int, request: Request) -> Prepared {
-  claim before save(_, _, locked, quarter, _, _) {
-    locked.id == supplier and quarter == request.quarter
-  }
-
-  // The figures are read under the supplier's lock, and stop at the quarter's last day.
-  claim before all_on(_, id) {
-    id == supplier and access.lock_supplier(id: supplier) returned _
-  }
-
-  claim before purchases.standings_pausing(_, id, through) {
-    id == supplier
-      and access.lock_supplier(id: supplier) returned _
-      and through == request.quarter.last_day()
-  }
-
-  // Each claim is for a chosen agreement, and is what those figures leave to claim. The figures
-  // don't depend on the choice, and no chosen agreement with something to claim is left out.
-  claim before save(_, _, _, _, standing, amount) {
-    last all_on returned earlier
-      and last purchases.standings_pausing returned standings
-      and standings.has(standing)
-      and is_chosen(request, standing)
-      and amount != 0
-      and amount.units == left_to_claim(standing, earlier)
-  }
-
-  claim if succeeds {
-    last all_on returned earlier
-      and last purchases.standings_pausing returned standings
-      and every due in standings {
-        left_to_claim(due, earlier) == 0
-          or not is_chosen(request, due)
-          or any save(_, _, _, _, saved, _) returned _ { identical(saved, due) }
-      }
-  }
-
-  // We never ask for more under one agreement while leaving too much claimed under one that it
-  // excludes.
-  claim before save(_, _, _, _, standing, amount) {
-    last all_on returned earlier
-      and last purchases.standings_pausing returned standings
-      and every other in standings {
-        if amount > 0 and are_exclusive(standing, other) and left_to_claim(other, earlier) < 0 {
-          is_chosen(request, other)
-        }
-      }
-  }
-
-  locked = access.lock_supplier(edit tx, supplier)
-  if request.agreement_ids is some(ids) {
-    check_choice(ids, agreements.ids_with(edit tx, supplier))
-  }
-
-  last_day = request.quarter.last_day()
-  if last_day >= time.date(Clock.now()) {
-    fail error.conflict("That quarter hasn't ended.", code: "quarter_open")
-  }
-
-  // Going back would give up what the later quarters earned.
-  advanced = tx.execute_and_count("""
-    update {locked.row()} set claimed_through = {last_day}
-    where claimed_through is null or claimed_through <= {last_day}
-    """)
-
-  if advanced == 0 {
-    fail error.conflict("A later quarter has been prepared.", code: "quarter_passed")
-  }
-
-  earlier = all_on(edit tx, supplier)
-  standings = purchases.standings_pausing(edit tx, supplier, last_day)
-  refuse_double_claims(request, standings, earlier)
-  var claims = List<Claim>()
-  for at, standing in standings {
-    invariant every due in standings[..at] {
-      left_to_claim(due, earlier) == 0
-        or not is_chosen(request, due)
-        or any save(_, _, _, _, saved, _) returned _ { identical(saved, due) }
-    }
-
-    amount = unclaimed(standing, earlier)
-    if amount != 0 and request.chooses(standing) {
-      claims.push(save(edit tx, buyer, locked, request.quarter, standing, amount))
-    }
-  }
-
-  Prepared { total: claims.sum(prepared => prepared.amount), claims }
+spec fn are_exclusive(one: Standing, other: Standing) -> Bool {
+  one.agreement.terms.excludes.has(other.agreement.id)
+    or other.agreement.terms.excludes.has(one.agreement.id)
 }
 
-// main.stet claims that nothing else writes a claim, and that only `prepare_claims` calls this.
+// main.stet claims that nothing else writes a claim, and that this is only reached as above.
 fn save(
   edit tx: Tx,
   buyer: Buyer,

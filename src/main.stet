@@ -25,9 +25,10 @@ import ./suppliers
 import ./turns
 import ./write_offs
 
-// The claims on `prepare_claims` therefore cover every claim that's saved.
+// The claims on `prepare_claims` and `save_chosen` therefore cover every claim that's saved.
 claim never uses access.LockedSupplier.claims except [claims.save]
-claim never uses claims.save except [claims.prepare_claims]
+claim never uses claims.save except [claims.save_chosen]
+claim never uses claims.save_chosen except [claims.prepare_claims]
 
 // A write reads none of a supplier's records until it has the lock.
 claim before access.lock_supplier(_, _) inside agreements.add_agreement,
