@@ -15,13 +15,12 @@ pub data Balance {
 
 pub Balance is Json
 
-pub fn balance(earned: Total, claimed: Total, credited: Total, written_off: Total = 0) -> Balance {
+pub fn balance(earned: Total, claimed: Total, credited: Total, written_off: Total) -> Balance {
   claim result.earned == earned and result.claimed == claimed and result.credited == credited
   claim result.written_off == written_off
   claim claimed + result.unclaimed == earned
   claim result.unpaid == max(earned - credited - written_off, 0)
   claim result.overpaid == max(credited - earned, 0)
-  claim min(result.unpaid, result.overpaid) == 0
 
   Balance {
     earned,
@@ -35,17 +34,12 @@ pub fn balance(earned: Total, claimed: Total, credited: Total, written_off: Tota
 }
 
 // A claim's amount, and the sums of the credits' lines that name it and of its write-offs.
-pub data Demand { amount: Money, named: Total = 0, write_offs: Total = 0 }
+pub data Demand { amount: Money, named: Total, write_offs: Total }
 
 // What became of one claim. `withdrawn` is the part that negative claims have given back.
 // `written_off` is less than its write-offs if some of what they covered was since paid or
 // withdrawn.
-pub data Settlement {
-  withdrawn: Money,
-  credited: Money,
-  written_off: Money = 0,
-  outstanding: Money,
-}
+pub data Settlement { withdrawn: Money, credited: Money, written_off: Money, outstanding: Money }
 
 pub Settlement is Json
 

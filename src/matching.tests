@@ -1,5 +1,9 @@
+fn demand(amount: Money, named: Total = 0, write_offs: Total = 0) -> Demand {
+  Demand { amount, named, write_offs }
+}
+
 fn match_unnamed(amounts: [Money], credited: Total) -> Matched {
-  match_credits(amounts.map(amount => Demand { amount }), credited)
+  match_credits(amounts.map(amount => demand(amount)), credited)
 }
 
 fn outstanding(amounts: [Money], credited: Total) -> List<Money> {
@@ -14,26 +18,24 @@ test "credits pay the oldest claims first" {
 
 test "a claim that was given back isn't waiting for a credit" {
   matched = match_unnamed([100, -100, 150], 140)
-  expect matched.settlements[0] == Settlement { withdrawn: 100, credited: 0, outstanding: 0 }
-  expect matched.settlements[2] == Settlement { withdrawn: 0, credited: 140, outstanding: 10 }
+  expect matched.settlements[0]
+    == Settlement { withdrawn: 100, credited: 0, written_off: 0, outstanding: 0 }
+  expect matched.settlements[2]
+    == Settlement { withdrawn: 0, credited: 140, written_off: 0, outstanding: 10 }
 }
 
 test "negative claims cancel the oldest first, and credits pay what's left of them" {
   expect match_unnamed([100, 50, -70, 25, -50], 40).settlements == [
-    Settlement { withdrawn: 100, credited: 0, outstanding: 0 },
-    Settlement { withdrawn: 20, credited: 30, outstanding: 0 },
-    Settlement { withdrawn: 0, credited: 0, outstanding: 0 },
-    Settlement { withdrawn: 0, credited: 10, outstanding: 15 },
-    Settlement { withdrawn: 0, credited: 0, outstanding: 0 },
+    Settlement { withdrawn: 100, credited: 0, written_off: 0, outstanding: 0 },
+    Settlement { withdrawn: 20, credited: 30, written_off: 0, outstanding: 0 },
+    Settlement { withdrawn: 0, credited: 0, written_off: 0, outstanding: 0 },
+    Settlement { withdrawn: 0, credited: 10, written_off: 0, outstanding: 15 },
+    Settlement { withdrawn: 0, credited: 0, written_off: 0, outstanding: 0 },
   ]
 }
 
 test "a negative pool takes back named payments from the newest claim first" {
-  demands = [
-    Demand { amount: 100, named: 60 },
-    Demand { amount: 50 },
-    Demand { amount: 25, named: 30 },
-  ]
+  demands = [demand(100, named: 60), demand(50), demand(25, named: 30)]
   for (credited, parts) in [
     (90, [65, 0, 25]),
     (85, [60, 0, 25]),
@@ -46,7 +48,7 @@ test "a negative pool takes back named payments from the newest claim first" {
 }
 
 test "the pool pays what's written off last, and oldest first" {
-  demands = [Demand { amount: 100, write_offs: 30 }, Demand { amount: 50, write_offs: 20 }]
+  demands = [demand(100, write_offs: 30), demand(50, write_offs: 20)]
   cases: List<(Total, List<Money>)> = [
     (0, [30, 20]),
     (100, [30, 20]),
@@ -61,7 +63,7 @@ test "the pool pays what's written off last, and oldest first" {
 }
 
 test "write-offs cover only what negative claims and named payments have left" {
-  demands = [Demand { amount: 100, named: 50, write_offs: 60 }, Demand { amount: -20 }]
+  demands = [demand(100, named: 50, write_offs: 60), demand(-20)]
   expect match_credits(demands, 50).settlements[0]
     == Settlement { withdrawn: 20, credited: 50, written_off: 30, outstanding: 0 }
 
@@ -100,14 +102,14 @@ test "credit beyond what's claimed stays unmatched" {
 }
 
 test "a rebate is either unpaid or overpaid" {
-  expect balance(100, 80, 30).unpaid == 70 and balance(100, 80, 30).overpaid == 0
-  expect balance(0, 80, 30).unpaid == 0 and balance(0, 80, 30).overpaid == 30
-  expect balance(0, 80, 30).unclaimed == -80
+  expect balance(100, 80, 30, 0).unpaid == 70 and balance(100, 80, 30, 0).overpaid == 0
+  expect balance(0, 80, 30, 0).unpaid == 0 and balance(0, 80, 30, 0).overpaid == 30
+  expect balance(0, 80, 30, 0).unclaimed == -80
 }
 
 test "what's written off lowers what's unpaid, and is never overpaid" {
-  expect balance(100, 80, 30, written_off: 50).unpaid == 20
-  expect balance(40, 80, 30, written_off: 50).unpaid == 0
-  expect balance(40, 80, 30, written_off: 50).overpaid == 0
-  expect balance(10, 80, 30, written_off: 50).overpaid == 20
+  expect balance(100, 80, 30, 50).unpaid == 20
+  expect balance(40, 80, 30, 50).unpaid == 0
+  expect balance(40, 80, 30, 50).overpaid == 0
+  expect balance(10, 80, 30, 50).overpaid == 20
 }

@@ -9,7 +9,7 @@ import server/http { Created, SignedIn }
 import server/row
 import server/verbs { Verbs }
 import ./access { Manager }
-import ./fields { Added, Name, Paging }
+import ./fields { Added, Paging }
 import ./ledgers
 import ./money { Money }
 
@@ -44,8 +44,9 @@ fn show_write_off(_: SignedIn<Text>, edit tx: Tx, supplier: Int, id: Int) -> Wri
 }
 
 type Positive = Money where it > 0
+type Reason = Text where not it.is_blank() and it.char_count() <= 200, "needs 1 to 200 characters"
 
-data NewWriteOff is Json { claim_id: Int, amount: Positive, reason: Name }
+data NewWriteOff is Json { claim_id: Int, amount: Positive, reason: Reason }
 
 fn add_write_off(manager: Manager, edit tx: Tx, supplier: Int, new: NewWriteOff) -> Created<Added> {
   locked = access.lock_supplier(edit tx, supplier)
