@@ -2,26 +2,17 @@
 """Prepares claims that take many seconds, while clerks go on entering invoices."""
 import os, random, sys
 from concurrent.futures import ThreadPoolExecutor
-from itertools import count
 
 sys.path.insert(0, os.path.join(os.path.dirname(__file__), "../test"))
-from service import PORTS, add, call, hire, two_servers, within
+from service import PORTS, add, add_large_supplier, add_supplier, call, document, hire, terms, two_servers, within
 
-CLERKS, CODES, Q4 = 12, 30_000, {"quarter": "2026-Q4"}
+CLERKS, CODES, Q4 = 12, 30_000, {"quarter": "2025-Q4"}
 
 random.seed(1)
-numbers = count()
 
 
-def add_supplier():
-    return f"/suppliers/{add(buyer, '/suppliers', {'code': f'{next(numbers)}', 'name': 'Acme'})}"
-
-
-def invoice(lines):
-    return {"number": f"{next(numbers)}", "date": "2026-02-01", "lines": [
-        {"sku": f"P{random.randrange(CODES)}", "category": f"C{random.randrange(CODES)}", "amount": 100}
-        for _ in range(lines)
-    ]}
+def line():
+    return {"sku": f"P{random.randrange(CODES)}", "category": f"C{random.randrange(CODES)}", "amount": 100}
 
 
 def scope():
@@ -31,25 +22,19 @@ def scope():
     }}
 
 
-def add_large_supplier(lines):
-    supplier, ids = add_supplier(), []
-    for _ in range(200):
-        ids.append(add(buyer, f"{supplier}/agreements", {
-            "name": "Deal", "starts_on": "2026-01-01", "ends_on": "2026-12-31", "basis": "everything",
-            "tiers": [{"threshold": 0, "percent": 2}], "counts": scope(), "earns": scope(), "excludes": ids[-20:],
-        }))
+def add_contested_supplier(lines):
+    def next_terms(ids):
+        return terms(counts=scope(), earns=scope(), excludes=ids[-20:])
 
-    for _ in range(lines // 5000):
-        add(clerk, f"{supplier}/invoices", invoice(5000))
-    return supplier
+    return add_large_supplier(buyer, clerk, 200, next_terms, lines, lambda _: line())[0]
 
 
 def clerks_are_not_held_up():
-    large, others = add_large_supplier(500_000), [add_supplier() for _ in range(CLERKS)]
+    large, others = add_contested_supplier(500_000), [add_supplier(buyer) for _ in range(CLERKS)]
 
     def enter_until_done(supplier, claim):
         while not claim.done():
-            within(2, clerk, "POST", f"{supplier}/invoices", invoice(1), 201)
+            within(2, clerk, "POST", f"{supplier}/invoices", document([line()]), 201)
 
     for _ in range(5):
         claim = pool.submit(call, buyer, "POST", f"{large}/claims", Q4)
@@ -58,9 +43,9 @@ def clerks_are_not_held_up():
 
 
 def nothing_is_claimed_twice(ports):
-    large = add_large_supplier(150_000)
+    large = add_contested_supplier(150_000)
     requests = [pool.submit(call, buyer, "POST", f"{large}/claims", Q4, port=port) for port in ports]
-    requests.append(pool.submit(add, clerk, f"{large}/invoices", invoice(1)))
+    requests.append(pool.submit(add, clerk, f"{large}/invoices", document([line()])))
     for request in requests:
         request.result()
 

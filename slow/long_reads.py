@@ -3,7 +3,7 @@
 import os, sys
 
 sys.path.insert(0, os.path.join(os.path.dirname(__file__), "../test"))
-from service import add, add_costly_supplier, call, hire, two_servers
+from service import add_costly_supplier, add_supplier, call, hire, two_servers
 
 INVOICES = 36
 EARNED = INVOICES * 100
@@ -13,7 +13,7 @@ with two_servers():
     costly, agreement = add_costly_supplier(buyer, clerk, INVOICES)
 
     # A report has to go back to the database for this one.
-    bolt = f"/suppliers/{add(buyer, '/suppliers', {'code': 'bolt', 'name': 'Bolt'})}"
+    add_supplier(buyer)
 
     assert [item["unpaid"] for item in call(manager, "GET", "/reports/unpaid")["items"]] == [200 * EARNED, 0]
     assert [len(item["agreements"]) for item in call(manager, "GET", "/reports/tiers")["items"]] == [200, 0]

@@ -3,21 +3,12 @@
 import os, sys
 
 sys.path.insert(0, os.path.join(os.path.dirname(__file__), "../test"))
-from service import add, call, hire, longest_wait, two_servers
+from service import add_large_supplier, add_supplier, call, hire, longest_wait, pumps, terms, two_servers
 
 
-def add_supplier(name, agreements, scope, lines, line):
-    supplier = f"/suppliers/{add(buyer, '/suppliers', {'code': name, 'name': name})}"
-    for n in range(agreements):
-        agreement = add(buyer, f"{supplier}/agreements", {
-            "name": "Deal", "starts_on": "2025-01-01", "ends_on": "2025-12-31", "basis": "everything",
-            "tiers": [{"threshold": 0, "percent": 2}], "counts": scope(2 * n), "earns": scope(2 * n + 1),
-        })
-
-    for first in range(0, lines, 5000):
-        items = [{**line(at), "amount": 1} for at in range(first, first + 5000)]
-        add(clerk, f"{supplier}/invoices", {"number": f"{first}", "date": "2025-02-01", "lines": items})
-    return supplier, f"{supplier}/agreements/{agreement}"
+def with_scopes(scope):
+    """Each agreement gets the next two scopes."""
+    return lambda ids: terms(counts=scope(2 * len(ids)), earns=scope(2 * len(ids) + 1))
 
 
 def goods(spell, first):
@@ -33,20 +24,23 @@ def longest_lists(filler):
     def scope(n):
         return {"only": goods(spell, 1000 * n), "except": goods(spell, 1000 * n + 500)}
 
-    return 200, scope, 5000, lambda at: {"sku": spell(at), "category": "pumps"}
+    return 200, with_scopes(scope), 5000, lambda at: pumps(1, spell(at))
 
 
 def most_groups():
     """No two of a million lines are alike."""
-    return 2, lambda n: {"only": goods(str, 500 * n)}, 10**6, lambda at: {"sku": f"{at % 1000}", "category": f"{at // 1000}"}
+    def line(at):
+        return {"sku": f"{at % 1000}", "category": f"{at // 1000}", "amount": 1}
+
+    return 2, with_scopes(lambda n: {"only": goods(str, 500 * n)}), 10**6, line
 
 
 os.environ["STET_CORES"] = "1"
 with two_servers():
     buyer, clerk = hire("buyer"), hire("clerk")
-    bolt = f"/suppliers/{add(buyer, '/suppliers', {'code': 'bolt', 'name': 'Bolt'})}"
-    for name, shape in [("plain", longest_lists("X")), ("accented", longest_lists("É")), ("groups", most_groups())]:
-        supplier, agreement = add_supplier(name, *shape)
+    bolt = add_supplier(buyer)
+    for shape in [longest_lists("X"), longest_lists("É"), most_groups()]:
+        supplier, agreement = add_large_supplier(buyer, clerk, *shape)
         for request in [
             ("POST", f"{supplier}/claims", {"quarter": "2025-Q1"}),
             ("GET", f"{agreement}/statement"),

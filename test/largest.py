@@ -2,7 +2,7 @@
 """Sends the largest documents and the most agreements through two copies of the built server."""
 import os
 from concurrent.futures import ThreadPoolExecutor
-from service import PORTS, add, call, hire, two_servers
+from service import PORTS, add, add_supplier, call, document, hire, terms, two_servers
 
 LINES, AGREEMENTS, CODES, TIERS = 5000, 200, 500, 20
 INVOICES = int(os.environ.get("INVOICES", 4))
@@ -19,16 +19,13 @@ def largest_terms(excludes):
         return {"skus": [code("S", n) for n in numbers], "categories": [code("C", n) for n in numbers]}
 
     scope = {"only": goods(0), "except": goods(10**6)}
-    return {
-        "name": "n" * 200, "starts_on": "2025-01-01", "ends_on": "9999-12-31", "basis": "everything",
-        "tiers": [{"threshold": n, "percent": 2} for n in range(TIERS)],
-        "counts": scope, "earns": scope, "excludes": excludes,
-    }
+    tiers = [{"threshold": n, "percent": 2} for n in range(TIERS)]
+    return terms(name="n" * 200, ends_on="9999-12-31", tiers=tiers, counts=scope, earns=scope, excludes=excludes)
 
 
 def run():
     buyer, clerk, manager = hire("buyer"), hire("clerk"), hire("manager")
-    acme = f"/suppliers/{add(buyer, '/suppliers', {'code': 'acme', 'name': 'Acme'})}"
+    acme = add_supplier(buyer)
 
     # The first half all pay, and each of the rest loses every line to the last of those.
     ids = []
@@ -44,13 +41,13 @@ def run():
             {"sku": code("S", at % CODES), "category": code("C", at // CODES), "amount": 100}
             for at in range(n * LINES, (n + 1) * LINES)
         ]
-        invoice = add(clerk, f"{acme}/invoices", {"number": f"{n}", "date": "2025-02-01", "lines": lines})
+        invoice = add(clerk, f"{acme}/invoices", document(lines))
     assert len(call(clerk, "GET", f"{acme}/invoices/{invoice}")["lines"]) == LINES
 
     lines = [{"line": at + 1, "amount": 50} for at in range(LINES)]
-    returned = add(clerk, f"{acme}/invoices/{invoice}/returns", {"number": "r", "date": "2025-06-01", "lines": lines})
+    returned = add(clerk, f"{acme}/invoices/{invoice}/returns", document(lines, "2025-06-01"))
     lines = [{"agreement_id": ids[0], "amount": 1}] * LINES
-    credit = add(clerk, f"{acme}/credits", {"number": "c", "date": "2025-06-01", "lines": lines})
+    credit = add(clerk, f"{acme}/credits", document(lines, "2025-06-01"))
 
     earned = (INVOICES * 100 - 50) * LINES * 2 // 100
     in_all = earned * AGREEMENTS // 2

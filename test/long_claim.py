@@ -1,13 +1,13 @@
 #!/usr/bin/env python3
 """Works out rebates that take several seconds, on the one core that a clerk's requests also need."""
 import os, time
-from service import add, add_costly_supplier, call, hire, longest_wait, two_servers
+from service import add_costly_supplier, add_supplier, call, hire, longest_wait, two_servers
 
 os.environ["STET_CORES"] = "1"
 with two_servers():
     buyer, clerk, manager = hire("buyer"), hire("clerk"), hire("manager")
     costly, agreement = add_costly_supplier(buyer, clerk, invoices=30)
-    bolt = f"/suppliers/{add(buyer, '/suppliers', {'code': 'bolt', 'name': 'Bolt'})}"
+    bolt = add_supplier(buyer)
 
     def beside_the_clerk(*request):
         began = time.monotonic()

@@ -5,29 +5,25 @@ It then prepares more claims, for chosen agreements.
 """
 import os
 from concurrent.futures import ThreadPoolExecutor
-from service import PORTS, add, call, hire, two_servers
+from service import PORTS, add, add_supplier, call, document, hire, pumps, terms, two_servers
 
 AGREEMENTS, LINES = 200, 5000
 ROUNDS = int(os.environ.get("ROUNDS", LINES // AGREEMENTS))
 
 with two_servers():
     buyer, clerk, manager = hire("buyer"), hire("clerk"), hire("manager")
-    acme = f"/suppliers/{add(buyer, '/suppliers', {'code': 'acme', 'name': 'Acme'})}"
+    acme = add_supplier(buyer)
     for n in range(AGREEMENTS):
-        add(buyer, f"{acme}/agreements", {
-            "name": "Deal", "starts_on": "2025-01-01", "ends_on": "2025-12-31", "basis": "everything",
-            "tiers": [{"threshold": 0, "percent": 2}], "counts": {}, "earns": {}, "payment_days": n,
-        })
+        add(buyer, f"{acme}/agreements", terms(payment_days=n))
 
     # Each round claims 20.00 under every agreement.
     claims = []
-    for n in range(ROUNDS):
-        lines = [{"sku": "p", "category": "pumps", "amount": 1000}]
-        add(clerk, f"{acme}/invoices", {"number": f"{n}", "date": "2025-02-01", "lines": lines})
+    for _ in range(ROUNDS):
+        add(clerk, f"{acme}/invoices", document([pumps(1000)]))
         claims += call(buyer, "POST", f"{acme}/claims", {"quarter": "2025-Q1"})["claims"]
 
     lines = [{"agreement_id": one["agreement_id"], "claim_id": one["id"], "amount": 15} for one in claims[-LINES:]]
-    credit = add(clerk, f"{acme}/credits", {"number": "c", "date": "2025-06-01", "lines": lines})
+    credit = add(clerk, f"{acme}/credits", document(lines, "2025-06-01"))
     assert call(clerk, "GET", f"{acme}/credits/{credit}")["lines"] == lines
 
     def write_off(claim, port):
@@ -49,15 +45,13 @@ with two_servers():
 
     # One agreement is prepared alone, and then the longest list claims for the rest.
     ids = [one["agreement_id"] for one in claims[:AGREEMENTS]]
-    lines = [{"sku": "p", "category": "pumps", "amount": 1000}]
-    add(clerk, f"{acme}/invoices", {"number": "late", "date": "2025-02-01", "lines": lines})
+    late = add(clerk, f"{acme}/invoices", document([pumps(1000)]))
     for chosen, expected in [(ids[:1], ids[:1]), (ids[::-1], ids[1:])]:
         prepared = call(buyer, "POST", f"{acme}/claims", {"quarter": "2025-Q1", "agreement_ids": chosen})
         assert [(one["agreement_id"], one["amount"]) for one in prepared["claims"]] == [(id, 20) for id in expected]
 
     # They all owe 20.00 after a return, and half are passed over while the others give it back.
-    late = call(clerk, "GET", f"{acme}/invoices?number=late")["items"][0]["id"]
-    add(clerk, f"{acme}/invoices/{late}/returns", {"number": "r", "date": "2025-06-01", "lines": [{"line": 1, "amount": 1000}]})
+    add(clerk, f"{acme}/invoices/{late}/returns", document([{"line": 1, "amount": 1000}], "2025-06-01"))
     half = ids[::2]
     assert call(buyer, "POST", f"{acme}/claims", {"quarter": "2025-Q1", "agreement_ids": half})["total"] == -20 * len(half)
 

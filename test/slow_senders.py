@@ -1,11 +1,11 @@
 #!/usr/bin/env python3
 """Writes whose bodies never arrive don't keep their supplier's turns from a clerk."""
 import socket, time
-from service import PORTS, add, hire, two_servers, within
+from service import PORTS, add_supplier, document, hire, pumps, two_servers, within
 
 with two_servers():
     buyer, clerk = hire("buyer"), hire("clerk")
-    acme = f"/suppliers/{add(buyer, '/suppliers', {'code': 'acme', 'name': 'Acme'})}"
+    acme = add_supplier(buyer)
     senders = []
     for token in [clerk, buyer, "a-token-that-nobody-was-given"]:
         for records in ["invoices", "claims"] * 4:
@@ -16,8 +16,7 @@ with two_servers():
             )
 
     time.sleep(1)
-    lines = [{"sku": "P", "category": "pumps", "amount": 1}]
-    within(10, clerk, "POST", f"{acme}/invoices", {"number": "a", "date": "2025-02-01", "lines": lines}, 201)
+    within(10, clerk, "POST", f"{acme}/invoices", document([pumps(1)]), 201)
     within(10, buyer, "POST", f"{acme}/claims", {"quarter": "2025-Q1"})
     for sender in senders:
         sender.close()

@@ -3,22 +3,10 @@
 
 Postgres plans by what it last counted, so this takes on a supplier in offices of several shapes.
 """
-import os, subprocess, time
-from itertools import count
-from service import call, hire, two_servers
+import time
+from service import add, add_supplier, call, document, hire, pumps, sql, terms, two_servers
 
 DOCUMENTS = 5000
-TERMS = {
-    "name": "Deal", "starts_on": "2025-01-01", "ends_on": "2025-12-31", "basis": "everything",
-    "tiers": [{"threshold": 0, "percent": 2}], "counts": {}, "earns": {},
-}
-
-numbers = count()
-
-
-def sql(statements):
-    command = ["psql", os.environ["DATABASE_URL"], "-XqAt", "-v", "ON_ERROR_STOP=1", "-c", statements]
-    return subprocess.run(command, check=True, stdout=subprocess.PIPE, text=True).stdout.split()
 
 
 def add_tiny_suppliers():
@@ -29,10 +17,11 @@ def add_tiny_suppliers():
         analyze""")
 
 
-def add_supplier():
+def add_busy_supplier():
     """Adds one with many records of every kind. It would take minutes through the API."""
-    id = call(buyer, "POST", "/suppliers", {"code": f"{next(numbers)}", "name": "Acme"}, 201)["id"]
-    agreements = [call(buyer, "POST", f"/suppliers/{id}/agreements", TERMS, 201)["id"] for _ in range(5)]
+    supplier = add_supplier(buyer)
+    id = supplier.removeprefix("/suppliers/")
+    agreements = [add(buyer, f"{supplier}/agreements", terms()) for _ in range(5)]
     mine = f"supplier_id = {id}"
     sql(f"""
         update supplier set invoiced = 600 * {DOCUMENTS} where id = {id};
@@ -46,7 +35,7 @@ def add_supplier():
         insert into credit_line select {id}, id, 1, {agreements[0]}, 1 from credit where {mine};
         """)
 
-    return f"/suppliers/{id}", agreements[0]
+    return supplier, agreements[0]
 
 
 def tour(supplier, agreement, before):
@@ -66,17 +55,17 @@ def tour(supplier, agreement, before):
         entered.append((token, path))
         return id
 
-    def document(line):
-        return {"number": f"T{next(numbers)}", "date": "2025-02-01", "lines": [line(at) for at in range(1, 501)]}
+    def long_document(line):
+        return document([line(at) for at in range(1, 501)])
 
     entered = []
-    invoice = enter(clerk, "invoices", document(lambda _: {"sku": "p", "category": "pumps", "amount": 100}))
-    enter(clerk, f"invoices/{invoice}/returns", document(lambda at: {"line": at, "amount": 1}), "returns")
+    invoice = enter(clerk, "invoices", long_document(lambda _: pumps(100)))
+    enter(clerk, f"invoices/{invoice}/returns", long_document(lambda at: {"line": at, "amount": 1}), "returns")
     claim = send(buyer, "POST", f"{supplier}/claims", {"quarter": "2025-Q4"})["claims"][0]["id"]
-    enter(clerk, "credits", document(lambda _: {"agreement_id": agreement, "claim_id": claim, "amount": 0.01}))
+    enter(clerk, "credits", long_document(lambda _: {"agreement_id": agreement, "claim_id": claim, "amount": 0.01}))
     enter(manager, "write-offs", {"claim_id": claim, "amount": 1, "reason": "Paid short"})
-    spare = enter(buyer, "agreements", TERMS)
-    send(buyer, "PUT", f"{supplier}/agreements/{spare}", TERMS)
+    spare = enter(buyer, "agreements", terms())
+    send(buyer, "PUT", f"{supplier}/agreements/{spare}", terms())
 
     lines = f"{supplier}/agreements/{agreement}/lines"
     send(clerk, "GET", f"{lines}?after={send(clerk, 'GET', lines)['next']}")
@@ -118,7 +107,7 @@ for office in ["that's empty", "with one large supplier", "with two", "with many
     if "tiny" in office:
         add_tiny_suppliers()
     with two_servers():
-        about = (*add_supplier(), last_cursor())
+        about = (*add_busy_supplier(), last_cursor())
 
     new = best_times(*about)
     sql("analyze")
