@@ -238,7 +238,7 @@ The scripts in slow/ try long reads and claims with clerks beside them, and a ne
 office. Some take several minutes. After `stet build`, run each as
 
 ```sh
-DATA=$(mktemp -d) PROGRAM=tmp/main PORT=8090 kit/bin/with-database slow/crowd.py
+DATA=$(mktemp -d) PROGRAM=tmp/main PORT=8090 kit/bin/with-database slow/long_reads.py
 ```
 
 ## Speed

@@ -1,5 +1,5 @@
 #!/usr/bin/env python3
-"""Takes on a supplier in a large office, and claims and reports on it before Postgres has counted it.
+"""Takes on two suppliers in a large office, and claims on each before Postgres has counted it.
 
 One is read first, on servers that have just started. The next is claimed on at once, on the servers
 that entered it.

@@ -1,5 +1,5 @@
 // A statement takes none of a scene's time, so a lock stands in for a long claim here. The script
-// test/long_claim.py has a real one.
+// test/one_core_each_route.py has a real one.
 import keys
 import tasks
 import server/db

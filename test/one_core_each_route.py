@@ -1,5 +1,5 @@
 #!/usr/bin/env python3
-"""Works out rebates that take several seconds, on the one core that a clerk's requests also need."""
+"""Whichever route works out a costly supplier's rebates, a clerk on the same core isn't held up."""
 import os, time
 from service import add_costly_supplier, add_supplier, call, hire, longest_wait, two_servers
 

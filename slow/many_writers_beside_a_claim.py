@@ -1,5 +1,5 @@
 #!/usr/bin/env python3
-"""Prepares claims that take many seconds, while clerks go on entering invoices."""
+"""During a long claim, twelve clerks on other suppliers aren't held up, and a second buyer claims nothing twice."""
 import os, random, sys
 from concurrent.futures import ThreadPoolExecutor
 
