@@ -16,22 +16,24 @@ pub Outcome is Json
 
 // One agreement's claims, oldest first, the sum of all its credits, and the part of that sum that
 // no claim has asked for.
-pub data Ledger { outcomes: List<Outcome> = [], credited: Total = 0, unmatched: Money = 0 }
+pub data Ledger { outcomes: List<Outcome>, credited: Total, unmatched: Money }
 
-// By agreement. One with no claims or credits is left out.
-pub fn all_with(edit tx: Tx, supplier: Int) -> Map<Int, Ledger> {
-  credited = credits.totals(edit tx, supplier)
-  named = credits.named_totals(edit tx, supplier)
-  write_offs = write_off_totals(edit tx, supplier)
-  var claimed = claims.all_on(edit tx, supplier).group_by(prepared => prepared.agreement_id)
-  for agreement, _ in credited { _ = claimed.get_or_insert(agreement, []) }
+// What all of a supplier's ledgers are matched from. The first two are by agreement, and the others
+// by claim.
+pub type Books {
+  claimed: Map<Int, List<Claim>>,
+  credited: Map<Int, Total>,
+  named: Map<Int, Total>,
+  write_offs: Map<Int, Total>,
+}
 
-  var ledgers = Map<Int, Ledger>()
-  for agreement, prepared in claimed {
-    ledgers[agreement] = settle(prepared, named, write_offs, credited.get(agreement) else 0)
+pub fn books_with(edit tx: Tx, supplier: Int) -> Books {
+  Books {
+    credited: credits.totals(edit tx, supplier),
+    named: credits.named_totals(edit tx, supplier),
+    write_offs: write_off_totals(edit tx, supplier),
+    claimed: claims.all_on(edit tx, supplier).group_by(prepared => prepared.agreement_id),
   }
-
-  ledgers
 }
 
 data Sum is Row { claim_id: Int, amount: Total }
@@ -45,29 +47,29 @@ fn write_off_totals(edit tx: Tx, supplier: Int) -> Map<Int, Total> {
   Map.of(sums, sum => (sum.claim_id, sum.amount))
 }
 
-// `named` and `write_offs` are by claim.
-fn settle(
-  prepared: [Claim],
-  named: Map<Int, Total>,
-  write_offs: Map<Int, Total>,
-  credited: Total,
-) -> Ledger {
+pub fn Books.ledger(self, agreement: Int) -> Ledger {
+  credited = @credited.get(agreement) else 0
+  prepared = @claimed.get(agreement) else return @settle([], credited)
+  @settle(prepared, credited)
+}
+
+fn Books.settle(self, prepared: [Claim], credited: Total) -> Ledger {
   claim result.credited == credited and result.outcomes.size == prepared.size
   claim last matching.match_credits(demands, credited) returned matched
     and result.unmatched == matched.unmatched
     and demands.size == prepared.size
     and every at, one in prepared {
       demands[at].amount == one.amount
-        and demands[at].named == (named.get(one.id) else 0)
-        and demands[at].write_offs == (write_offs.get(one.id) else 0)
+        and demands[at].named == (@named.get(one.id) else 0)
+        and demands[at].write_offs == (@write_offs.get(one.id) else 0)
         and result.outcomes[at].prepared.value == one
         and result.outcomes[at].settlement.value == matched.settlements[at]
     }
 
   demands = prepared.map(one => Demand {
     amount: one.amount,
-    named: named.get(one.id) else 0,
-    write_offs: write_offs.get(one.id) else 0,
+    named: @named.get(one.id) else 0,
+    write_offs: @write_offs.get(one.id) else 0,
   })
 
   matched = matching.match_credits(demands, credited)
@@ -81,7 +83,6 @@ fn settle(
 
 // What became of each claim on a supplier, as its agreement's statement would show it.
 pub fn outcomes(edit tx: Tx, supplier: Int) -> List<Outcome> {
-  var all = List<Outcome>()
-  for _, ledger in all_with(edit tx, supplier) { all.extend(ledger.outcomes) }
-  all
+  books = books_with(edit tx, supplier)
+  books.claimed.keys().flat_map(agreement => books.ledger(agreement).outcomes)
 }

@@ -23,11 +23,17 @@ pub fn progress(standing: Standing) -> Progress {
 pub data Position { standing: Standing, ledger: Ledger }
 
 pub fn all_with(edit tx: Tx, supplier: Int) -> List<Position> {
-  var by_agreement = ledgers.all_with(edit tx, supplier)
-  purchases.standings_yielding(edit tx, supplier).map(standing => Position {
-    ledger: by_agreement.swap_remove(standing.agreement.id) else Ledger {},
-    standing,
-  })
+  books = ledgers.books_with(edit tx, supplier)
+  purchases.standings_yielding(edit tx, supplier)
+    .map(standing => Position { ledger: books.ledger(standing.agreement.id), standing })
+}
+
+// What one agreement earns depends on the others, but only its own ledger has to be matched.
+pub fn find(edit tx: Tx, supplier: Int, agreement: Int) -> Position? {
+  books = ledgers.books_with(edit tx, supplier)
+  standings = purchases.standings_yielding(edit tx, supplier)
+  standing = try standings.first_where(one => one.agreement.id == agreement)
+  Position { standing, ledger: books.ledger(agreement) }
 }
 
 pub fn Position.balance(self) -> Balance {

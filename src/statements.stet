@@ -23,8 +23,7 @@ data Statement is Json {
 }
 
 fn show_statement(_: SignedIn<Text>, supplier: Int, id: Int) -> Statement {
-  all = turns.read_in_turn(tx => positions.all_with(edit tx, supplier))
-  position = error.found(all.first_where(one => one.standing.agreement.id == id))
+  position = error.found(turns.read_in_turn(tx => positions.find(edit tx, supplier, id)))
   Statement {
     progress: format.Flat(positions.progress(position.standing)),
     earning: position.standing.earning,
