@@ -193,7 +193,11 @@ fn save_chosen(
 
   // No chosen agreement with something to claim is left out.
   claim if succeeds {
-    every due in standings { is_dealt_with(due, request, earlier) }
+    every due in standings {
+      left_to_claim(due, earlier) == 0
+        or not is_chosen(request, due)
+        or any save(_, _, _, _, saved, _) returned _ { identical(saved, due) }
+    }
   }
 
   // We never ask for more under one agreement while leaving too much claimed under one that it
@@ -208,9 +212,7 @@ fn save_chosen(
 
   refuse_double_claims(request, standings, earlier)
   var claims = List<Claim>()
-  for at, standing in standings {
-    invariant every due in standings[..at] { is_dealt_with(due, request, earlier) }
-
+  for standing in standings {
     amount = unclaimed(standing, earlier)
     if amount != 0 and request.chooses(standing) {
       claims.push(save(edit tx, buyer, locked, request.quarter, standing, amount))
@@ -218,12 +220,6 @@ fn save_chosen(
   }
 
   claims
-}
-
-spec fn is_dealt_with(due: Standing, request: Request, earlier: [Claim]) -> Bool {
-  left_to_claim(due, earlier) == 0
-    or not is_chosen(request, due)
-    or any save(_, _, _, _, saved, _) returned _ { identical(saved, due) }
 }
 
 // When a line moves between agreements that exclude each other, one gives it back as the other
